@@ -1,0 +1,71 @@
+// The geometry of segments and the points that they aim at.
+//
+// Everything here is in centered coordinates: the origin is the picture's center, and the unit is
+// its radius. So no threshold depends on the picture's resolution.
+import vectors { Vec2, Vec3, vec2 }
+import ./photo { Frame, Segment }
+
+// A homogeneous point of length 1. It stands for (x/z, y/z), or for a direction if z is 0, which is
+// where edges meet that are parallel in the picture. Its negative is the same point.
+pub type Point = Vec3<F64>
+
+// The sine of the largest angle, 1.5 degrees, by which an edge may miss a point that it supports.
+pub const tolerance = 1.5.to_radians().sin()
+
+// How far a detector typically misplaces a segment's end, which is a pixel in a 10-megapixel photo.
+const end_noise = 0.0005
+
+// `line` is scaled so that its x and y are a unit normal.
+pub type Edge { pub readonly line: Vec3<F64>, middle: Vec2<F64>, pub readonly length: F64 }
+
+pub fn Edge.new(segment: Segment, frame: Frame) -> Edge {
+  from = (segment.from - frame.center()).scale(1.0 / frame.radius())
+  to = (segment.to - frame.center()).scale(1.0 / frame.radius())
+  normal = (to - from).perpendicular().normalize() else panic("very short segments were left out")
+  Edge {
+    line: Vec3.of(normal, -normal.dot(from)),
+    middle: from.mix(to, 0.5),
+    length: (to - from).length(),
+  }
+}
+
+// Returns none for two edges on the same line.
+pub fn Edge.meet(self, other: Edge) -> Point? { @line.cross(other.line).normalize() }
+
+// The distance from the edge's middle to the point, times the point's z.
+fn Edge.reach(self, point: Point) -> F64 { (point.xy() - @middle.scale(point.z)).length() }
+
+// The sine of the angle between the edge and the line from its middle to the point.
+pub fn Edge.miss(self, point: Point) -> F64 { @line.dot(point).abs() / @reach(point) }
+
+// A real edge never gets as far as its vanishing point, so one that runs through it doesn't count.
+pub fn Edge.aims_at(self, point: Point) -> Bool {
+  @reach(point) > point.z.abs() * @length / 2.0 and @miss(point) <= tolerance
+}
+
+// Moves the point to fit the edges that aim at it, by one step of weighted least squares on how far
+// their ends are out of line. Cauchy weights keep a stray edge from pulling it away.
+pub fn refit(point: Point, edges: [Edge]) -> Point {
+  across = point.unit_perpendicular() else panic("a point has length 1")
+  along = point.cross(across)
+
+  // The normal equations for a step in the plane of those two directions.
+  var first = vec2(0.0, 0.0), second = vec2(0.0, 0.0), target = vec2(0.0, 0.0)
+  for edge in edges {
+    if not edge.aims_at(point) { continue }
+    leverage = edge.length / 2.0 / edge.reach(point)
+    offset = edge.line.dot(point) * leverage
+    slope = vec2(edge.line.dot(across), edge.line.dot(along)).scale(leverage)
+    weighted = slope.scale(1.0 / (1.0 + (offset / end_noise).powi(2)))
+    first += weighted.scale(slope.x)
+    second += weighted.scale(slope.y)
+    target -= weighted.scale(offset)
+  }
+
+  // Edges that are all on one line don't say where on it the point is.
+  determinant = first.cross(second)
+  if determinant <= 1e-12 * (first.x + second.y).powi(2) { return point }
+
+  step = across.scale(target.cross(second)) + along.scale(first.cross(target))
+  (point + step.scale(1.0 / determinant)).normalize() else panic("the step is square to the point")
+}
