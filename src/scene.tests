@@ -1,0 +1,108 @@
+// Photographs made-up rooms with a pinhole camera, so that tests know the right answer. It shares
+// no geometry with the program. In the room, x is to the right, y is down and z is ahead.
+import random
+import vectors { Vec2, Vec3, vec2, vec3 }
+import ./photo { Frame, Photo, Segment }
+
+pub const plumb = vec3(0.0, 1.0, 0.0)
+pub const across = vec3(1.0, 0.0, 0.0)
+pub const ahead = vec3(0.0, 0.0, 1.0)
+
+// The direction of a stair rail or a rafter that climbs away from the camera.
+pub fn climbing(degrees: F64) -> Vec3<F64> {
+  vec3(0.0, -degrees.to_radians().sin(), degrees.to_radians().cos())
+}
+
+// The camera turns right by `pan` degrees, then up by `tilt`, and then clockwise by `roll`.
+pub data Camera {
+  pan: F64 = 0.0,
+  tilt: F64 = 0.0,
+  roll: F64 = 0.0,
+  focal_px: F64 = 2000.0,
+  frame: Frame = Frame { width: 4000, height: 3000 },
+}
+
+fn turn(a: F64, b: F64, degrees: F64) -> (F64, F64) {
+  angle = degrees.to_radians()
+  (a * angle.cos() + b * angle.sin(), b * angle.cos() - a * angle.sin())
+}
+
+// A direction in the room, on the camera's own axes.
+pub fn Camera.sees(self, direction: Vec3<F64>) -> Vec3<F64> {
+  (level_z, level_x) = turn(direction.z, direction.x, @pan)
+  (tilted_y, z) = turn(direction.y, level_z, @tilt)
+  (x, y) = turn(level_x, tilted_y, @roll)
+  vec3(x, y, z)
+}
+
+// Which way an edge in that direction runs, where it passes through the pixel.
+pub fn Camera.heading(self, direction: Vec3<F64>, pixel: Vec2<F64>) -> Vec2<F64> {
+  start = pixel - vec2(F64(@frame.width), F64(@frame.height)).scale(0.5)
+  further = Vec3.of(start, @focal_px) + @sees(direction)
+  (further.xy().scale(@focal_px / further.z) - start).normalize_or_zero()
+}
+
+pub type Scene { camera: Camera, noise_px: F64, rng: random.Rng, segments: List<Segment> }
+
+pub fn Scene.new(camera: Camera, seed: Int = 1, noise_px: F64 = 0.7) -> Scene {
+  Scene { camera, noise_px, rng: random.new(seed), segments: [] }
+}
+
+// A room with 20 plumb edges, which come first, and 25 level edges along each wall.
+pub fn Scene.room(camera: Camera, seed: Int = 1) -> Scene {
+  Scene(camera, seed).edges(plumb, 20).edges(across, 25).edges(ahead, 25)
+}
+
+fn Scene.blur(edit self, pixel: Vec2<F64>) -> Vec2<F64> {
+  pixel + vec2(@rng.normal(), @rng.normal()).scale(@noise_px)
+}
+
+fn Scene.add_edge(edit self, direction: Vec3<F64>) {
+  size = vec2(F64(@camera.frame.width), F64(@camera.frame.height))
+  loop {
+    from = vec2(@rng.float(), @rng.float()).times(size)
+    length = size.length() * (0.03 + 0.2 * @rng.float().powi(2))
+    to = from + @camera.heading(direction, from).scale(length)
+    if 0.0 <= to.x <= size.x and 0.0 <= to.y <= size.y {
+      segment = Segment { from: @blur(from), to: @blur(to) }
+      return @segments.push(segment)
+    }
+  }
+}
+
+pub fn Scene.edges(take self, direction: Vec3<F64>, count: Int) -> Scene {
+  for _ in 0..count { @add_edge(direction) }
+  self
+}
+
+// Edges of plants and cushions, which each have a direction of their own.
+pub fn Scene.clutter(take self, count: Int) -> Scene {
+  for _ in 0..count {
+    direction = vec3(@rng.normal(), @rng.normal(), 0.0)
+    @add_edge(direction)
+  }
+
+  self
+}
+
+// One straight edge from the pixel, which the detector found in pieces with gaps between them.
+pub fn Scene.broken_edge(
+  take self,
+  direction: Vec3<F64>,
+  start: Vec2<F64>,
+  pieces: Int,
+  piece_px: F64 = 200.0,
+) -> Scene {
+  step = @camera.heading(direction, start).scale(piece_px)
+  for piece in 0..pieces {
+    from = start + step.scale(1.2 * F64(piece))
+    segment = Segment { from: @blur(from), to: @blur(from + step) }
+    @segments.push(segment)
+  }
+
+  self
+}
+
+pub fn Scene.photo(self) -> Photo {
+  Photo { id: "room", frame: @camera.frame, focal_px: @camera.focal_px, segments: @segments }
+}

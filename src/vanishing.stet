@@ -1,0 +1,77 @@
+// Finds vanishing points by random sample consensus, one at a time. Each point's supporters are
+// taken out of the pool before the next search.
+import random
+import ./edge { Edge, Point }
+import ./photo { Photo }
+
+// A room has three main directions. The other searches are for stairs, ceilings and furniture.
+const searches = 8
+
+// If a tenth of the edges share a point, this many trials miss it once in 20,000 searches.
+const trials = 1000
+
+const refits = 8
+
+// Only the longest edges are searched, as they're the most exact. All may support what's found.
+const searched_edges = 1000
+
+// `segments` has the positions in the photo's list of those that support the point.
+pub data VanishingPoint { point: Point, segments: List<Size> }
+
+// Long edges count for more, and so do those that aim well.
+fn consensus(point: Point, edges: [Edge]) -> F64 {
+  edges.sum(each => {
+    if each.aims_at(point) {
+      each.length * (1.0 - (each.miss(point) / edge.tolerance).powi(2))
+    } else {
+      0.0
+    }
+  })
+}
+
+fn strongest_point(edges: [Edge], edit rng: random.Rng) -> Point? {
+  if edges.size < 2 { return none }
+
+  var best: Point? = none, best_score = 0.0
+  for _ in 0..trials {
+    first = rng.below(edges.size)
+    second = rng.below(edges.size)
+    candidate = edges[first].meet(edges[second]) else continue
+    score = consensus(candidate, edges)
+    if score > best_score {
+      best = candidate
+      best_score = score
+    }
+  }
+
+  var point = try best
+  for _ in 0..refits { point = edge.refit(point, edges) }
+  point
+}
+
+fn edge_at(photo: Photo, index: Size) -> Edge { Edge(photo.segments[index], photo.frame) }
+
+// Returns the photo's vanishing points, in the order that they were found.
+pub fn find(photo: Photo, min_length_px: F64) -> List<VanishingPoint> {
+  var pool = List<Size>()
+  for index, segment in photo.segments {
+    if segment.length() >= min_length_px { pool.push(index) }
+  }
+
+  // Every photo starts from the same seed, so its answer never depends on the rest of the batch.
+  var rng = random.new(0), found = List<VanishingPoint>()
+  for _ in 0..searches {
+    var edges = pool.map(index => edge_at(photo, index))
+    edges.sort_by(each => -each.length)
+    edges.truncate(searched_edges)
+
+    point = strongest_point(edges, edit rng) else break
+    segments = pool.filter(index => edge_at(photo, index).aims_at(point))
+    pool.retain(index => not edge_at(photo, index).aims_at(point))
+
+    // Any two lines meet somewhere.
+    if segments.size > 2 { found.push(VanishingPoint { point, segments }) }
+  }
+
+  found
+}

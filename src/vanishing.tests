@@ -1,0 +1,44 @@
+import vectors { Vec3, vec2, vec3 }
+import ./photo { Segment }
+import ./scene { Camera, Scene, across, ahead, plumb }
+
+const camera = Camera { pan: 35.0, tilt: -8.0, roll: 2.0 }
+
+// Whether the point is within a quarter of a degree of where that direction vanishes.
+fn VanishingPoint.is_toward(self, direction: Vec3<F64>) -> Bool {
+  ray = @point.times(vec3(2500.0, 2500.0, camera.focal_px)).normalize_or_zero()
+  ray.cross(camera.sees(direction)).length() < 0.25.to_radians()
+}
+
+test "a room's three directions are found" {
+  points = find(Scene.room(camera, each(1..=5)).photo(), 100.0)
+  expect points.size == 3
+  for direction in [plumb, across, ahead] {
+    expect points.any(point => point.is_toward(direction) and point.segments.size >= 18)
+  }
+}
+
+test "edges that are parallel in the picture meet at infinity" {
+  points = find(Scene(Camera {}, noise_px: 0.0).edges(plumb, 6).photo(), 100.0)
+  expect points is [only] and only.point.z.abs() < 1e-9 and only.segments == [0, 1, 2, 3, 4, 5]
+}
+
+test "a segment just under the least length supports nothing, however well it aims" {
+  var photo = Scene(Camera {}, noise_px: 0.0).edges(plumb, 5).photo()
+  for length in [99.9, 0.0, 100.0] {
+    photo.segments.push(Segment { from: vec2(50.0, 0.0), to: vec2(50.0, length) })
+  }
+
+  expect find(photo, 100.0) is [only] and only.segments == [0, 1, 2, 3, 4, 7]
+}
+
+test "an edge on the horizon aims at both walls' points, and supports just one" {
+  photo = Scene.room(Camera { pan: 45.0 }).broken_edge(across, vec2(2000.0, 1500.0), 1).photo()
+  points = find(photo, 100.0)
+  expect points.count(each => edge_at(photo, 70).aims_at(each.point)) == 2
+  expect points.count(each => each.segments.has(70)) == 1
+}
+
+test "fewer than three edges have no vanishing point" {
+  expect find(Scene(camera).edges(plumb, each(0..=2)).photo(), 100.0).is_empty()
+}
