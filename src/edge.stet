@@ -43,6 +43,23 @@ pub fn Edge.aims_at(self, point: Point) -> Bool {
   @reach(point) > point.z.abs() * @length / 2.0 and @miss(point) <= tolerance
 }
 
+// The allowance grows with distance, since the edge's own direction is a little off.
+fn Edge.is_in_line_with(self, other: Edge) -> Bool {
+  allowance = 8.0 * end_noise + (other.middle - @middle).length() * tolerance / 2.0
+  @line.dot(Vec3.of(other.middle, 1.0)).abs() <= allowance
+}
+
+// Keeps the first edge on each line, of edges that aim at one point. A detector often finds one
+// door frame in many pieces, and those are only one witness.
+pub fn separate_lines(edges: [Edge]) -> List<Edge> {
+  var lines = List<Edge>()
+  for edge in edges {
+    if not lines.any(line => line.is_in_line_with(edge)) { lines.push(edge) }
+  }
+
+  lines
+}
+
 // Moves the point to fit the edges that aim at it, by one step of weighted least squares on how far
 // their ends are out of line. Cauchy weights keep a stray edge from pulling it away.
 pub fn refit(point: Point, edges: [Edge]) -> Point {

@@ -1,6 +1,7 @@
 // Finds vanishing points by random sample consensus, one at a time. Each point's supporters are
 // taken out of the pool before the next search.
 import random
+import ./chance
 import ./edge { Edge, Point }
 import ./photo { Photo }
 
@@ -15,8 +16,11 @@ const refits = 8
 // Only the longest edges are searched, as they're the most exact. All may support what's found.
 const searched_edges = 1000
 
-// `segments` has the positions in the photo's list of those that support the point.
-pub data VanishingPoint { point: Point, segments: List<Size> }
+pub data VanishingPoint {
+  point: Point,
+  segments: List<Size>,  // its supporters, by their positions in the photo's list
+  lines: List<Edge>,     // the longest supporter on each separate line
+}
 
 // Long edges count for more, and so do those that aim well.
 fn consensus(point: Point, edges: [Edge]) -> F64 {
@@ -51,6 +55,15 @@ fn strongest_point(edges: [Edge], edit rng: random.Rng) -> Point? {
 
 fn edge_at(photo: Photo, index: Size) -> Edge { Edge(photo.segments[index], photo.frame) }
 
+fn longest_first(photo: Photo, indexes: [Size]) -> List<Edge> {
+  indexes.map(index => edge_at(photo, index)).sorted_by(each => -each.length)
+}
+
+fn is_believable(point: Point, edges: [Edge]) -> Bool {
+  agreeing = edges.filter(each => each.aims_at(point))
+  not chance.is_coincidence(edge.separate_lines(agreeing).size, edges.size - agreeing.size)
+}
+
 // Returns the photo's vanishing points, in the order that they were found.
 pub fn find(photo: Photo, min_length_px: F64) -> List<VanishingPoint> {
   var pool = List<Size>()
@@ -61,16 +74,17 @@ pub fn find(photo: Photo, min_length_px: F64) -> List<VanishingPoint> {
   // Every photo starts from the same seed, so its answer never depends on the rest of the batch.
   var rng = random.new(0), found = List<VanishingPoint>()
   for _ in 0..searches {
-    var edges = pool.map(index => edge_at(photo, index))
-    edges.sort_by(each => -each.length)
+    var edges = longest_first(photo, pool)
     edges.truncate(searched_edges)
 
     point = strongest_point(edges, edit rng) else break
     segments = pool.filter(index => edge_at(photo, index).aims_at(point))
     pool.retain(index => not edge_at(photo, index).aims_at(point))
 
-    // Any two lines meet somewhere.
-    if segments.size > 2 { found.push(VanishingPoint { point, segments }) }
+    // A coincidence's edges stay out of the pool, or the next search would find it again.
+    if not is_believable(point, edges) { continue }
+    lines = edge.separate_lines(longest_first(photo, segments))
+    found.push(VanishingPoint { point, segments, lines })
   }
 
   found

@@ -42,3 +42,24 @@ test "an edge on the horizon aims at both walls' points, and supports just one" 
 test "fewer than three edges have no vanishing point" {
   expect find(Scene(camera).edges(plumb, each(0..=2)).photo(), 100.0).is_empty()
 }
+
+test "clutter alone has no vanishing point" {
+  expect find(Scene(camera, each(1..=4)).clutter(each(10, 60, 300)).photo(), 100.0).is_empty()
+}
+
+test "a room's directions are found among as much clutter again" {
+  points = find(Scene.room(camera, each(1..=5)).clutter(70).photo(), 100.0)
+  expect points.size == 3
+  for direction in [plumb, across, ahead] { expect points.any(point => point.is_toward(direction)) }
+}
+
+test "the pieces of one edge all support its point, and count as one line" {
+  var scene = Scene(camera)
+  for x in [500.0, 1500.0, 2500.0, 3500.0] { scene = scene.broken_edge(plumb, vec2(x, 100.0), 6) }
+  expect find(scene.photo(), 100.0) is [only] and only.segments.size == 24 and only.lines.size == 4
+}
+
+test "one edge in many pieces has no vanishing point" {
+  scene = Scene(camera, each(1..=5)).broken_edge(plumb, vec2(900.0, 100.0), 10)
+  expect find(scene.photo(), 100.0).is_empty()
+}
