@@ -1,0 +1,66 @@
+import vectors { vec2 }
+import ./scene { Camera, Scene, across, ahead, climbing, plumb }
+
+const true_lens = Lens { focal: 0.8 }
+
+fn vertical_of(scene: Scene, min_verticals: MinVerticals = 5) -> Direction {
+  points = vanishing.find(scene.photo(), 100.0)
+  true_lens.direction(points[choose(points, true_lens, min_verticals)].point)
+}
+
+fn is_plumb(direction: Direction, camera: Camera) -> Bool {
+  direction.cross(camera.sees(plumb)).length() < 0.5.to_radians()
+}
+
+test "the walls win over stair rails or rafters that outnumber them" {
+  camera = Camera { pan: each(0.0, 30.0), tilt: each(-12.0, 12.0), roll: 3.0 }
+  expect is_plumb(vertical_of(Scene.room(camera).edges(climbing(each(35.0, 60.0)), 60)), camera)
+}
+
+test "the walls win over an attic's slope that looks more upright than they do" {
+  camera = Camera { pan: 10.0, tilt: 14.0 }
+  expect lean(camera.sees(climbing(105.0))) < 5.0
+  expect is_plumb(vertical_of(Scene.room(camera).edges(climbing(105.0), 40)), camera)
+}
+
+test "verticals alone are believed up to 20 degrees, and a whole room up to 35" {
+  expect is_plumb(vertical_of(Scene(Camera { tilt: 19.0 }).edges(plumb, 12)), Camera { tilt: 19.0 })
+  expect vertical_of(Scene(Camera { tilt: 21.0 }).edges(plumb, 12)) fails :too_few_verticals
+
+  steep = Camera { pan: 40.0, tilt: -34.0 }
+  expect is_plumb(vertical_of(Scene.room(steep)), steep)
+  expect vertical_of(Scene.room(Camera { ..steep, tilt: -36.0 })) fails :too_few_verticals
+}
+
+test "exactly the least number of verticals is enough" {
+  camera = Camera { tilt: 6.0 }
+  var scene = Scene(camera)
+  for post in 1..=5 {
+    scene = scene.broken_edge(plumb, vec2(F64(post) * 700.0, 200.0), 4)
+  }
+
+  expect is_plumb(vertical_of(scene, 5), camera)
+  expect vertical_of(scene, 6) fails :too_few_verticals
+}
+
+test "a slope doesn't stand in for verticals that are missing" {
+  walls = Scene(Camera { pan: 30.0 }).edges(across, 25).edges(ahead, 25)
+  expect vertical_of(walls) fails :too_few_verticals
+  expect vertical_of(walls.edges(climbing(40.0), 30)) fails :too_few_verticals
+  expect vertical_of(walls.edges(climbing(75.0), 30)) fails :ambiguous_vertical
+}
+
+test "two upright directions are ambiguous if no corner tells them apart" {
+  scene = Scene(Camera { tilt: 7.0 }).edges(plumb, 20).edges(climbing(105.0), 20)
+  expect vertical_of(scene) fails :ambiguous_vertical
+}
+
+test "the bars of one radiator are too close to show the tilt" {
+  var scene = Scene(Camera { tilt: 5.0 })
+  for bar in 0..8 {
+    scene = scene.broken_edge(plumb, vec2(900.0 + F64(bar) * 40.0, 1500.0), 1, 900.0)
+  }
+
+  expect vertical_of(scene) fails :verticals_too_close
+  expect vertical_of(scene.broken_edge(plumb, vec2(3500.0, 200.0), 1)) fails :verticals_too_close
+}
