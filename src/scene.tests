@@ -3,6 +3,7 @@
 import random
 import vectors { Vec2, Vec3, vec2, vec3 }
 import ./photo { Frame, Photo, Segment }
+import ./transform { Matrix }
 
 pub const plumb = vec3(0.0, 1.0, 0.0)
 pub const across = vec3(1.0, 0.0, 0.0)
@@ -105,4 +106,11 @@ pub fn Scene.broken_edge(
 
 pub fn Scene.photo(self) -> Photo {
   Photo { id: "room", frame: @camera.frame, focal_px: @camera.focal_px, segments: @segments }
+}
+
+// Applies a matrix as a user's image library would.
+pub fn warp(matrix: Matrix, pixel: Vec2<F64>) -> Vec2<F64> {
+  parts =
+    matrix.map(row => F64(row[0].units) * pixel.x + F64(row[1].units) * pixel.y + F64(row[2].units))
+  vec2(parts[0] / parts[2], parts[1] / parts[2])
 }
