@@ -4,7 +4,9 @@ import json { Json }
 import vectors { Vec2, vec2 }
 
 // The limit lets the crop be checked in exact arithmetic. A JPEG's sides stop at 65,535.
-pub type Side = Int where 1 <= it <= 100_000
+pub const max_side = 100_000
+
+pub type Side = Int where 1 <= it <= max_side
 
 pub data Frame { width: Side, height: Side }
 
