@@ -21,7 +21,8 @@ const min_spread = 0.2
 // It takes three lines to agree on anything, since any two meet.
 pub type MinVerticals = Int where it >= 3
 
-pub type Doubt = too_few_verticals | verticals_too_close | ambiguous_vertical
+// Why a photo is sent for review.
+pub type Doubt = too_few_verticals | verticals_too_close | ambiguous_vertical | no_crop
 
 fn is_confirmed(direction: Direction, all: [Direction]) -> Bool {
   all.any(a => all.any(b => lens.is_corner(direction, a, b)))

@@ -1,0 +1,94 @@
+// Puts the steps together, to give the report on one photo.
+import format { Flat }
+import json { Json }
+import ./crop { Crop }
+import ./edge { Point }
+import ./lens { Lens }
+import ./photo { Frame, Photo }
+import ./transform { Attitude, Transform }
+import ./vanishing
+import ./vertical { Doubt, MinVerticals }
+
+// A percentage of the picture's diagonal. It can't be 0, since a dot has no direction.
+pub type MinLength = F64 where 0.1 <= it <= 100.0, "must be 0.1 to 100"
+
+pub const default_min_length = 2.0
+pub const default_min_verticals = 5
+
+pub data Thresholds {
+  min_length: MinLength = default_min_length,
+  min_verticals: MinVerticals = default_min_verticals,
+}
+
+pub data Estimate {
+  tilt_degrees: F64,
+  roll_degrees: F64,
+  focal_px: F64,
+  vertical: Size,  // its position among the report's vanishing points
+}
+
+pub data Review { reason: Doubt }
+
+pub type Verdict = straightened(Estimate) | review(Review)
+
+Verdict is Json { tag = :member("status") }
+
+pub data Support { point: [F64; 3], segments: List<Size> }
+
+pub data Report is Json {
+  id: Text,
+  verdict: Flat<Verdict>,
+  transform: Transform,
+  crop: Crop,
+  vanishing_points: List<Support>,
+}
+
+// Adding 0 turns a negative zero into a plain one.
+fn rounded(value: F64, places: Int) -> F64 { value.round_to(places) + 0.0 }
+
+// Gives [x, y, 1], or [dx, dy, 0] for a point that's over a million radii away.
+fn in_pixels(point: Point, frame: Frame) -> [F64; 3] {
+  if point.z.abs() < 1e-6 { return [rounded(point.x, 6), rounded(point.y, 6), 0.0] }
+  position = frame.center() + point.xy().scale(frame.radius() / point.z)
+  [rounded(position.x, 1), rounded(position.y, 1), 1.0]
+}
+
+pub fn estimate(photo: Photo, thresholds: Thresholds = Thresholds {}) -> Report {
+  frame = photo.frame
+  points = vanishing.find(photo, frame.diagonal() * thresholds.min_length / 100.0)
+  supports =
+    points.map(each => Support { point: in_pixels(each.point, frame), segments: each.segments })
+  camera_lens = lens.of_photo(photo)
+  index = vertical.choose(points, camera_lens, thresholds.min_verticals) catch doubt {
+    return for_review(photo, supports, doubt)
+  }
+
+  attitude = Attitude.from_vertical(camera_lens.direction(points[index].point))
+  straightening = transform.straightening(attitude, camera_lens, frame)
+  inside =
+    crop.largest(straightening.to_original, frame) else return for_review(photo, supports, :no_crop)
+  verdict = Verdict.straightened(Estimate {
+    tilt_degrees: rounded(attitude.tilt.to_degrees(), 2),
+    roll_degrees: rounded(attitude.roll.to_degrees(), 2),
+    focal_px: rounded(camera_lens.focal * frame.radius(), 1),
+    vertical: index,
+  })
+
+  Report {
+    id: photo.id,
+    verdict: Flat { value: verdict },
+    transform: straightening,
+    crop: inside,
+    vanishing_points: supports,
+  }
+}
+
+fn for_review(photo: Photo, take vanishing_points: List<Support>, reason: Doubt) -> Report {
+  Report {
+    id: photo.id,
+    verdict: Flat { value: :review(Review { reason }) },
+    transform: transform.unchanged,
+    crop: crop.whole(photo.frame),
+    vanishing_points,
+  }
+}

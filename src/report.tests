@@ -1,0 +1,60 @@
+import vectors { vec2 }
+import ./scene { Camera, Scene, across, ahead, climbing, plumb, warp }
+
+type Pan = Int where -45 <= it <= 45
+type Tilt = Int where -18 <= it <= 18
+type Roll = Int where -8 <= it <= 8
+type Pitch = Int where 25 <= it <= 70
+
+// The most that a plumb edge still leans after the transform, in degrees.
+fn worst_lean(report: Report, camera: Camera) -> F64 {
+  var worst = 0.0
+  for pixel in [vec2(0.0, 1500.0), vec2(4000.0, 1500.0)] {
+    below = pixel + camera.heading(plumb, pixel).scale(100.0)
+    run = warp(report.transform.to_corrected, below) - warp(report.transform.to_corrected, pixel)
+    worst = max(worst, run.x.atan2(run.y).abs().to_degrees())
+  }
+
+  worst
+}
+
+test "a cluttered room with a slope is straightened" (
+  pan: Pan,
+  tilt: Tilt,
+  roll: Roll,
+  pitch: Pitch,
+  seed: u16,
+) {
+  camera = Camera { pan: F64(pan), tilt: F64(tilt), roll: F64(roll) }
+  report = estimate(Scene.room(camera, seed).edges(climbing(F64(pitch)), 30).clutter(20).photo())
+  :straightened(found) = report.verdict.value else panic("it was sent for review")
+
+  expect found.tilt_degrees.is_near(camera.tilt, 0.5)
+    and found.roll_degrees.is_near(camera.roll, 0.5)
+  expect worst_lean(report, camera) < 0.5
+  expect report.vanishing_points[found.vertical].segments.count(index => index < 20) >= 10
+}
+
+test "a photo with too few verticals is left unchanged, and sent for review" {
+  scene = Scene(Camera { pan: 30.0, tilt: 9.0 }).edges(plumb, each(0..=4))
+  report = estimate(scene.edges(across, 20).edges(ahead, 20).edges(climbing(38.0), 20).photo())
+  expect report.verdict.value == :review(Review { reason: :too_few_verticals })
+  expect report.transform == transform.unchanged
+  expect report.crop == Crop { left: 0, top: 0, right: 4000, bottom: 3000 }
+  expect report.vanishing_points.size >= 3
+}
+
+test "a vanishing point is given in pixels, or as a direction if it's at infinity" {
+  // The camera's axis is 10 degrees above level, so y is 1500 - 2000 / tan 10°.
+  tilted = estimate(Scene(Camera { tilt: 10.0 }, noise_px: 0.0).edges(plumb, 9).photo())
+  expect tilted.vanishing_points[0].point == [2000.0, -9842.6, 1.0]
+
+  level = estimate(Scene(Camera {}, noise_px: 0.0).edges(plumb, 9).photo())
+  expect level.vanishing_points[0].point.map(part => part.abs()) == [0.0, 1.0, 0.0]
+}
+
+test "a picture that's too small to crop is sent for review" {
+  camera = Camera { roll: 5.0, focal_px: 1.0, frame: Frame { width: 1, height: 1 } }
+  report = estimate(Scene(camera, noise_px: 0.0).edges(plumb, 12).photo())
+  expect report.verdict.value == :review(Review { reason: :no_crop })
+}
