@@ -1,7 +1,6 @@
 // The lens turns a vanishing point into the direction that its edges have in the room.
 import vectors { Vec3 }
 import ./edge { Point }
-import ./photo { Photo }
 
 // A unit vector on the camera's axes: x is to the right, y is down and z is ahead. An edge runs
 // both ways, so its negative is the same direction.
@@ -12,14 +11,6 @@ const square_tolerance = 3.0
 
 // `focal` is the focal length, as a multiple of the picture's radius.
 pub data Lens { focal: F64 }
-
-// A usual lens for rooms, which is 22 mm on a full-frame camera.
-const typical_focal = 1.0
-
-pub fn of_photo(photo: Photo) -> Lens {
-  if photo.focal_px is some(focal_px) { return Lens { focal: focal_px / photo.frame.radius() } }
-  Lens { focal: typical_focal }
-}
 
 pub fn Lens.direction(self, point: Point) -> Direction {
   Vec3.of(point.xy(), point.z * @focal).normalize() else panic("a focal length isn't 0")

@@ -13,7 +13,7 @@ const stairs_report = `{"status":"straightened","id":"stairs","transform":{"to_c
   + `"crop":{"left":26,"top":0,"right":774,"bottom":561},"vanishing_points":[`
   + `{"point":[0.819232,-0.573462,0],"segments":[6,7,8,9,10,11,12]},`
   + `{"point":[400,-3700,1],"segments":[0,1,2,3,4,5]}],`
-  + `"tilt_degrees":7.13,"roll_degrees":0,"focal_px":500,"vertical":1}`
+  + `"tilt_degrees":7.13,"roll_degrees":0,"focal_px":500,"focal_source":"given","vertical":1}`
 
 fn with_tool(scene: fn()) {
   scenarios.run(main, autostart: false, files: [("photos", examples)], scene)

@@ -3,7 +3,7 @@ import format { Flat }
 import json { Json }
 import ./crop { Crop }
 import ./edge { Point }
-import ./lens { Lens }
+import ./focal
 import ./photo { Frame, Photo }
 import ./transform { Attitude, Transform }
 import ./vanishing
@@ -24,6 +24,7 @@ pub data Estimate {
   tilt_degrees: F64,
   roll_degrees: F64,
   focal_px: F64,
+  focal_source: focal.Source,
   vertical: Size,  // its position among the report's vanishing points
 }
 
@@ -58,7 +59,7 @@ pub fn estimate(photo: Photo, thresholds: Thresholds = Thresholds {}) -> Report 
   points = vanishing.find(photo, frame.diagonal() * thresholds.min_length / 100.0)
   supports =
     points.map(each => Support { point: in_pixels(each.point, frame), segments: each.segments })
-  camera_lens = lens.of_photo(photo)
+  (camera_lens, focal_source) = focal.lens_for(photo, points.map(each => each.point))
   index = vertical.choose(points, camera_lens, thresholds.min_verticals) catch doubt {
     return for_review(photo, supports, doubt)
   }
@@ -71,6 +72,7 @@ pub fn estimate(photo: Photo, thresholds: Thresholds = Thresholds {}) -> Report 
     tilt_degrees: rounded(attitude.tilt.to_degrees(), 2),
     roll_degrees: rounded(attitude.roll.to_degrees(), 2),
     focal_px: rounded(camera_lens.focal * frame.radius(), 1),
+    focal_source,
     vertical: index,
   })
 

@@ -1,0 +1,63 @@
+// Settles the focal length. A wrong one still straightens the walls, but it misjudges the tilt,
+// stretches the picture and hides the room's right angles.
+import ./edge { Point }
+import ./lens { Lens }
+import ./photo { Photo }
+
+pub type Source = given | estimated | assumed
+
+// A usual lens for rooms, which is 22 mm on a full-frame camera.
+const typical = Lens { focal: 1.0 }
+
+// An estimate is believed from about 10 mm to 54 mm.
+const shortest_focal = 0.45
+const longest_focal = 2.5
+
+// A camera that faces a wall squarely sees the same right angles through any lens. It has to be
+// turned or tilted by about this many radians before they say anything.
+const min_obliqueness = 0.04
+
+// Returns the lens that makes the three points a room's corner, if there's one. Each pair is at a
+// right angle when x₁x₂ + y₁y₂ + focal² z₁z₂ = 0, and this solves all three by least squares.
+fn squaring(a: Point, b: Point, c: Point) -> Lens? {
+  pairs = [(a, b), (b, c), (a, c)]
+  weight = pairs.sum(((p, q)) => (p.z * q.z).powi(2))
+  if weight.sqrt() < min_obliqueness { return none }
+
+  focal_squared = -pairs.sum(((p, q)) => p.xy().dot(q.xy()) * p.z * q.z) / weight
+  if not (shortest_focal.powi(2) <= focal_squared <= longest_focal.powi(2)) { return none }
+
+  found = Lens { focal: focal_squared.sqrt() }
+  if lens.is_corner(found.direction(a), found.direction(b), found.direction(c)) {
+    found
+  } else {
+    none
+  }
+}
+
+// Through the wrong lens, a slope can seem to make a corner too. So this prefers the corner with
+// the most upright edge, and then the most usual lens.
+fn estimate(points: [Point]) -> Lens? {
+  upright_first = points.sorted_by(point => lens.lean(typical.direction(point)))
+  for i, upright in upright_first {
+    others = upright_first[i + 1..]
+    var lenses = List<Lens>()
+    for j, second in others {
+      lenses += others[..j].filter_map(third => squaring(upright, second, third))
+    }
+
+    if lenses.min_by(each => (each.focal / typical.focal).ln().abs()) is some(usual) {
+      return usual
+    }
+  }
+
+  none
+}
+
+pub fn lens_for(photo: Photo, points: [Point]) -> (Lens, Source) {
+  if photo.focal_px is some(focal_px) {
+    return (Lens { focal: focal_px / photo.frame.radius() }, :given)
+  }
+
+  if estimate(points) is some(estimated) { (estimated, :estimated) } else { (typical, :assumed) }
+}
