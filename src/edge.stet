@@ -15,6 +15,8 @@ pub const tolerance = 1.5.to_radians().sin()
 // How far a detector typically misplaces a segment's end, which is a pixel in a 10-megapixel photo.
 const end_noise = 0.0005
 
+const fit_steps = 8
+
 // `line` is scaled so that its x and y are a unit normal.
 pub type Edge { pub readonly line: Vec3<F64>, middle: Vec2<F64>, pub readonly length: F64 }
 
@@ -43,6 +45,14 @@ pub fn Edge.aims_at(self, point: Point) -> Bool {
   @reach(point) > point.z.abs() * @length / 2.0 and @miss(point) <= tolerance
 }
 
+// How strongly the edge speaks for the point. A short edge's direction is blurred, so it counts
+// for less. But no vote is over 1, or one long stray would outvote several true edges.
+pub fn Edge.vote(self, point: Point) -> F64 {
+  if not @aims_at(point) { return 0.0 }
+  blur = 2.0 * end_noise / @length
+  (1.0 - @miss(point) / tolerance) * tolerance / (tolerance + blur)
+}
+
 // The allowance grows with distance, since the edge's own direction is a little off.
 fn Edge.is_in_line_with(self, other: Edge) -> Bool {
   allowance = 8.0 * end_noise + (other.middle - @middle).length() * tolerance / 2.0
@@ -62,7 +72,7 @@ pub fn separate_lines(edges: [Edge]) -> List<Edge> {
 
 // Moves the point to fit the edges that aim at it, by one step of weighted least squares on how far
 // their ends are out of line. Cauchy weights keep a stray edge from pulling it away.
-pub fn refit(point: Point, edges: [Edge]) -> Point {
+fn refit(point: Point, edges: [Edge]) -> Point {
   across = point.unit_perpendicular() else panic("a point has length 1")
   along = point.cross(across)
 
@@ -85,4 +95,11 @@ pub fn refit(point: Point, edges: [Edge]) -> Point {
 
   step = across.scale(target.cross(second)) + along.scale(first.cross(target))
   (point + step.scale(1.0 / determinant)).normalize() else panic("the step is square to the point")
+}
+
+// Returns the point near `start` that best fits the edges that aim at it.
+pub fn fit(start: Point, edges: [Edge]) -> Point {
+  var point = start
+  for _ in 0..fit_steps { point = refit(point, edges) }
+  point
 }

@@ -39,8 +39,7 @@ test "refitting closes in on the point that the edges share, and ignores other e
     edge(800.0, 600.0, 700.0, 300.0),
     edge(0.0, 0.0, 800.0, 50.0),
   ]
-  var point = point_at(405.0, -620.0)
-  for _ in 0..6 { point = refit(point, edges) }
+  point = fit(point_at(405.0, -620.0), edges)
   expect is_same(point, point_at(400.0, -600.0))
 }
 

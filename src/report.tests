@@ -58,3 +58,9 @@ test "a picture that's too small to crop is sent for review" {
   report = estimate(Scene(camera, noise_px: 0.0).edges(plumb, 12).photo())
   expect report.verdict.value == :review(Review { reason: :no_crop })
 }
+
+test "a steep ceiling isn't straightened, even if a wrong lens would square it with the floor" {
+  scene = Scene(Camera { tilt: -13.0, focal_px: 3000.0 }).edges(across, 25).edges(ahead, 25)
+  photo = Photo { ..scene.edges(climbing(60.0), 30).photo(), focal_px: none }
+  expect estimate(photo).verdict.value is :review(_)
+}

@@ -11,8 +11,6 @@ const searches = 8
 // If a tenth of the edges share a point, this many trials miss it once in 20,000 searches.
 const trials = 1000
 
-const refits = 8
-
 // Only the longest edges are searched, as they're the most exact. All may support what's found.
 const searched_edges = 1000
 
@@ -22,16 +20,7 @@ pub data VanishingPoint {
   lines: List<Edge>,     // the longest supporter on each separate line
 }
 
-// Long edges count for more, and so do those that aim well.
-fn consensus(point: Point, edges: [Edge]) -> F64 {
-  edges.sum(each => {
-    if each.aims_at(point) {
-      each.length * (1.0 - (each.miss(point) / edge.tolerance).powi(2))
-    } else {
-      0.0
-    }
-  })
-}
+fn consensus(point: Point, edges: [Edge]) -> F64 { edges.sum(each => each.vote(point)) }
 
 fn strongest_point(edges: [Edge], edit rng: random.Rng) -> Point? {
   if edges.size < 2 { return none }
@@ -48,9 +37,7 @@ fn strongest_point(edges: [Edge], edit rng: random.Rng) -> Point? {
     }
   }
 
-  var point = try best
-  for _ in 0..refits { point = edge.refit(point, edges) }
-  point
+  edge.fit(try best, edges)
 }
 
 fn edge_at(photo: Photo, index: Size) -> Edge { Edge(photo.segments[index], photo.frame) }

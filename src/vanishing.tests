@@ -63,3 +63,14 @@ test "one edge in many pieces has no vanishing point" {
   scene = Scene(camera, each(1..=5)).broken_edge(plumb, vec2(900.0, 100.0), 10)
   expect find(scene.photo(), 100.0).is_empty()
 }
+
+test "one long stray edge doesn't outvote six short ones" {
+  var scene = Scene(Camera {}, noise_px: 0.0)
+  for post in 0..6 {
+    scene = scene.broken_edge(plumb, vec2(300.0 + F64(post) * 150.0, 1400.0), 1)
+  }
+
+  // A broom leans by 7 degrees, toward a point that they all miss by less than the tolerance.
+  photo = scene.broken_edge(vec3(0.12, 1.0, 0.0), vec2(3500.0, 300.0), 1, 2400.0).photo()
+  expect find(photo, 100.0) is [only] and only.segments == [0, 1, 2, 3, 4, 5]
+}

@@ -4,10 +4,13 @@ import ./edge { Edge }
 import ./lens { Direction, Lens, lean }
 import ./vanishing { VanishingPoint }
 
-// How many degrees off level we'll believe that a camera was. Without a room's corner to confirm
-// it, a large lean is more likely a sloped ceiling.
-const max_confirmed_lean = 35.0
-const max_unconfirmed_lean = 20.0
+// A direction that leans by more degrees than this isn't even a candidate.
+const max_candidate_lean = 35.0
+
+// How many degrees of lean we'll correct. With more, the shot is deliberate or the edges are a
+// steep ceiling's, which is likelier if no corner of the room confirms them.
+const max_confirmed_lean = 20.0
+const max_unconfirmed_lean = 15.0
 
 // An unconfirmed vertical has to lean this many degrees less than any rival.
 const clear_lead = 10.0
@@ -18,19 +21,23 @@ const same_direction = 5.0
 // The verticals have to span this much of the picture's radius to show how they converge.
 const min_spread = 0.2
 
+// Leaving out any one line may move the vertical by this many degrees.
+const max_sway = 1.0
+
 // It takes three lines to agree on anything, since any two meet.
 pub type MinVerticals = Int where it >= 3
 
 // Why a photo is sent for review.
-pub type Doubt = too_few_verticals | verticals_too_close | ambiguous_vertical | no_crop
+pub type Doubt =
+  | too_few_verticals
+  | verticals_too_close
+  | rests_on_one_line
+  | ambiguous_vertical
+  | leans_too_far
+  | no_crop
 
 fn is_confirmed(direction: Direction, all: [Direction]) -> Bool {
   all.any(a => all.any(b => lens.is_corner(direction, a, b)))
-}
-
-fn is_plausible(direction: Direction, all: [Direction]) -> Bool {
-  lean(direction)
-    <= if is_confirmed(direction, all) { max_confirmed_lean } else { max_unconfirmed_lean }
 }
 
 fn is_rival(other: Direction, chosen: Direction) -> Bool {
@@ -53,12 +60,24 @@ fn spread(lines: [Edge]) -> F64 {
   offsets[offsets.size - 1 - strays] - offsets[strays]
 }
 
-// Prefers a direction that a corner confirms, and then the one that leans least.
+fn rests_on_one_line(found: VanishingPoint, camera_lens: Lens) -> Bool {
+  direction = camera_lens.direction(found.point)
+  for left_out in 0..found.lines.size {
+    others = found.lines[..left_out] + found.lines[left_out + 1..]
+    moved = camera_lens.direction(edge.fit(found.point, others))
+    if lens.degrees_between(moved, direction) > max_sway { return true }
+  }
+
+  false
+}
+
+fn is_candidate(direction: Direction) -> Bool { lean(direction) <= max_candidate_lean }
+
+// Prefers a candidate that a corner confirms, and then the one that leans least.
 fn likeliest(all: [Direction]) -> Size? {
-  index = try all.find_min_by(
-    each => (not is_plausible(each, all), not is_confirmed(each, all), lean(each))
-  )
-  if is_plausible(all[index], all) { index } else { none }
+  index =
+    try all.find_min_by(each => (not is_candidate(each), not is_confirmed(each, all), lean(each)))
+  if is_candidate(all[index]) { index } else { none }
 }
 
 // Returns the position of the vertical vanishing point, or fails with the reason to doubt it.
@@ -69,8 +88,13 @@ pub fn choose(points: [VanishingPoint], camera_lens: Lens, min_verticals: MinVer
   // If the likeliest is too weak, the next one would be a slope, so there's no second choice.
   if points[index].lines.size < min_verticals { fail Doubt.too_few_verticals }
   if spread(points[index].lines) < min_spread { fail Doubt.verticals_too_close }
-  if not is_confirmed(all[index], all) and has_rival(all[index], all) {
-    fail Doubt.ambiguous_vertical
+  if rests_on_one_line(points[index], camera_lens) { fail Doubt.rests_on_one_line }
+
+  if is_confirmed(all[index], all) {
+    if lean(all[index]) > max_confirmed_lean { fail Doubt.leans_too_far }
+  } else {
+    if has_rival(all[index], all) { fail Doubt.ambiguous_vertical }
+    if lean(all[index]) > max_unconfirmed_lean { fail Doubt.leans_too_far }
   }
 
   index

@@ -1,4 +1,4 @@
-import vectors { vec2 }
+import vectors { vec2, vec3 }
 import ./scene { Camera, Scene, across, ahead, climbing, plumb }
 
 const true_lens = Lens { focal: 0.8 }
@@ -23,12 +23,13 @@ test "the walls win over an attic's slope that looks more upright than they do" 
   expect is_plumb(vertical_of(Scene.room(camera).edges(climbing(105.0), 40)), camera)
 }
 
-test "verticals alone are believed up to 20 degrees, and a whole room up to 35" {
-  expect is_plumb(vertical_of(Scene(Camera { tilt: 19.0 }).edges(plumb, 12)), Camera { tilt: 19.0 })
-  expect vertical_of(Scene(Camera { tilt: 21.0 }).edges(plumb, 12)) fails :too_few_verticals
+test "verticals alone are believed up to 15 degrees, and a whole room up to 20" {
+  expect is_plumb(vertical_of(Scene(Camera { tilt: 14.0 }).edges(plumb, 12)), Camera { tilt: 14.0 })
+  expect vertical_of(Scene(Camera { tilt: 16.0 }).edges(plumb, 12)) fails :leans_too_far
 
-  steep = Camera { pan: 40.0, tilt: -34.0 }
+  steep = Camera { pan: 40.0, tilt: -19.0 }
   expect is_plumb(vertical_of(Scene.room(steep)), steep)
+  expect vertical_of(Scene.room(Camera { ..steep, tilt: each(-21.0, -34.0) })) fails :leans_too_far
   expect vertical_of(Scene.room(Camera { ..steep, tilt: -36.0 })) fails :too_few_verticals
 }
 
@@ -63,4 +64,15 @@ test "the bars of one radiator are too close to show the tilt" {
 
   expect vertical_of(scene) fails :verticals_too_close
   expect vertical_of(scene.broken_edge(plumb, vec2(3500.0, 200.0), 1)) fails :verticals_too_close
+}
+
+test "a tilt that hangs on one leaning edge isn't believed" {
+  var scene = Scene(Camera {}, noise_px: 0.0)
+  for post in 0..6 {
+    scene = scene.broken_edge(plumb, vec2(300.0 + F64(post) * 150.0, 1400.0), 1)
+  }
+
+  // This broom leans by only 3 degrees, so it joins the posts and suggests a tilt of 2.
+  scene = scene.broken_edge(vec3(0.05, 1.0, 0.0), vec2(3500.0, 300.0), 1, 2400.0)
+  expect vertical_of(scene) fails :rests_on_one_line
 }
