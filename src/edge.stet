@@ -62,6 +62,8 @@ fn Edge.is_in_line_with(self, other: Edge) -> Bool {
 // Keeps the first edge on each line, of edges that aim at one point. A detector often finds one
 // door frame in many pieces, and those are only one witness.
 pub fn separate_lines(edges: [Edge]) -> List<Edge> {
+  claim result.size <= edges.size
+
   var lines = List<Edge>()
   for edge in edges {
     if not lines.any(line => line.is_in_line_with(edge)) { lines.push(edge) }

@@ -51,22 +51,88 @@ fn is_believable(point: Point, edges: [Edge]) -> Bool {
   not chance.is_coincidence(edge.separate_lines(agreeing).size, edges.size - agreeing.size)
 }
 
+pub spec fn is_rising(indexes: [Size]) -> Bool {
+  every j in 0..indexes.size {
+    every i in 0..j { indexes[i] < indexes[j] }
+  }
+}
+
+pub spec fn is_long(photo: Photo, index: Int, min_length_px: F64) -> Bool {
+  0 <= index < photo.segments.size and photo.segments[index].length() >= min_length_px
+}
+
+fn long_segments(photo: Photo, min_length_px: F64) -> List<Size> {
+  claim is_rising(result)
+  claim every index in result { is_long(photo, index, min_length_px) }
+
+  var long = List<Size>()
+  for index, segment in photo.segments {
+    invariant every earlier in long { earlier < index }
+
+    if segment.length() >= min_length_px { long.push(index) }
+  }
+
+  long
+}
+
+fn take_supporters(edit pool: List<Size>, photo: Photo, point: Point) -> List<Size> {
+  proved require is_rising(pool)
+
+  claim is_rising(result) and is_rising(pool)
+  claim every index in result { (old pool).has(index) }
+  claim every index in pool { (old pool).has(index) and not result.has(index) }
+
+  var supporters = List<Size>(), others = List<Size>()
+  for at, index in pool {
+    invariant every done in supporters {
+      every later in at..pool.size { done < pool[later] }
+    }
+
+    invariant every done in others {
+      every later in at..pool.size { done < pool[later] }
+    }
+
+    if edge_at(photo, index).aims_at(point) { supporters.push(index) } else { others.push(index) }
+  }
+
+  pool = others
+  supporters
+}
+
 // Returns the photo's vanishing points, in the order that they were found.
 pub fn find(photo: Photo, min_length_px: F64) -> List<VanishingPoint> {
-  var pool = List<Size>()
-  for index, segment in photo.segments {
-    if segment.length() >= min_length_px { pool.push(index) }
+  // No segment supports two points, or is listed twice.
+  claim every j in 0..result.size {
+    every i in 0..j {
+      every index in result[j].segments { not result[i].segments.has(index) }
+    }
   }
+
+  claim every each in result { is_rising(each.segments) }
+
+  // A very short segment supports nothing.
+  claim every each in result {
+    every index in each.segments { is_long(photo, index, min_length_px) }
+  }
+
+  claim every each in result { each.lines.size <= each.segments.size }
+
+  var pool = long_segments(photo, min_length_px)
 
   // Every photo starts from the same seed, so its answer never depends on the rest of the batch.
   var rng = random.new(0), found = List<VanishingPoint>()
   for _ in 0..searches {
+    invariant is_rising(pool)
+    invariant every index in pool { is_long(photo, index, min_length_px) }
+    invariant every each in found {
+      every index in pool { not each.segments.has(index) }
+    }
+
     var edges = longest_first(photo, pool)
     edges.truncate(searched_edges)
 
     point = strongest_point(edges, edit rng) else break
-    segments = pool.filter(index => edge_at(photo, index).aims_at(point))
-    pool.retain(index => not edge_at(photo, index).aims_at(point))
+    segments = take_supporters(edit pool, photo, point)
 
     // A coincidence's edges stay out of the pool, or the next search would find it again.
     if not is_believable(point, edges) { continue }
