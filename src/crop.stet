@@ -6,12 +6,42 @@ import extra/space { Mat3 }
 import ./photo { Frame }
 import ./transform { Matrix, Row }
 
+part proofs/crop
+
 pub type Pixel = Int where 0 <= it <= photo.max_side
 
 // These are the lines between pixels, so the crop is `right - left` pixels wide.
 pub data Crop is Json { left: Pixel, top: Pixel, right: Pixel, bottom: Pixel }
 
+// A row of a matrix times the point (x / scale, y / scale, 1), times `scale`.
+pub spec fn product(row: Row, x: Int, y: Int, scale: Int) -> Int {
+  row[0].units * x + row[1].units * y + row[2].units * scale
+}
+
+// Whether the point (x / scale, y / scale) of the corrected picture comes from inside the photo.
+pub spec fn is_covered(to_original: Matrix, frame: Frame, x: Int, y: Int, scale: Int) -> Bool {
+  w = product(to_original[2], x, y, scale)
+  w > 0
+    and 0 <= product(to_original[0], x, y, scale) <= w * frame.width
+    and 0 <= product(to_original[1], x, y, scale) <= w * frame.height
+}
+
+pub spec fn Crop.contains(self, x: Int, y: Int, scale: Int) -> Bool {
+  scale > 0 and @left * scale <= x <= @right * scale and @top * scale <= y <= @bottom * scale
+}
+
+// The crop isn't empty, is on the canvas, and has no blank point, even between pixels.
+pub spec fn Crop.is_inside(self, to_original: Matrix, frame: Frame) -> Bool {
+  @left < @right <= frame.width
+    and @top < @bottom <= frame.height
+    and every x: Int, y: Int, scale: Int {
+      if @contains(x, y, scale) { is_covered(to_original, frame, x, y, scale) }
+    }
+}
+
 pub fn whole(frame: Frame) -> Crop {
+  claim result.is_inside(transform.unchanged.to_original, frame)
+
   Crop { left: 0, top: 0, right: frame.width, bottom: frame.height }
 }
 
@@ -100,6 +130,10 @@ fn is_corner_inside(to_original: Matrix, frame: Frame, x: Pixel, y: Pixel) -> Bo
 }
 
 fn Crop.fits(self, to_original: Matrix, frame: Frame) -> Bool {
+  claim if result { @is_inside(to_original, frame) } by {
+    corners_suffice(self, to_original, frame)
+  }
+
   @left < @right <= frame.width
     and @top < @bottom <= frame.height
     and is_corner_inside(to_original, frame, @left, @top)
@@ -110,6 +144,8 @@ fn Crop.fits(self, to_original: Matrix, frame: Frame) -> Bool {
 
 // Returns none if rounding leaves nothing, which takes a picture just a few pixels across.
 pub fn largest(to_original: Matrix, frame: Frame) -> Crop? {
+  claim if result is some(found) { found.is_inside(to_original, frame) }
+
   best = try optimum(limits(to_original, frame))
   half_size = diagonal_direction(frame).scale(best.z)
 
