@@ -20,6 +20,8 @@ pub data Thresholds {
   min_verticals: MinVerticals = default_min_verticals,
 }
 
+fn Thresholds.min_length_px(self, frame: Frame) -> F64 { frame.diagonal() * @min_length / 100.0 }
+
 pub data Estimate {
   tilt_degrees: F64,
   roll_degrees: F64,
@@ -44,6 +46,20 @@ pub data Report is Json {
   vanishing_points: List<Support>,
 }
 
+spec fn is_identity(matrix: transform.Matrix) -> Bool {
+  every row in 0..3 {
+    every column in 0..3 {
+      matrix[row][column] == if row == column { 1 } else { 0 }
+    }
+  }
+}
+
+spec fn Report.changes_nothing(self, frame: Frame) -> Bool {
+  is_identity(@transform.to_corrected)
+    and is_identity(@transform.to_original)
+    and @crop == Crop { left: 0, top: 0, right: frame.width, bottom: frame.height }
+}
+
 // Adding 0 turns a negative zero into a plain one.
 fn rounded(value: F64, places: Int) -> F64 { value.round_to(places) + 0.0 }
 
@@ -55,8 +71,36 @@ fn in_pixels(point: Point, frame: Frame) -> [F64; 3] {
 }
 
 pub fn estimate(photo: Photo, thresholds: Thresholds = Thresholds {}) -> Report {
+  claim result.id == photo.id
+
+  // No segment supports two vanishing points, or is listed twice.
+  claim every j, later in result.vanishing_points {
+    every i in 0..j {
+      every index in later.segments { not result.vanishing_points[i].segments.has(index) }
+    }
+  }
+
+  claim every each in result.vanishing_points { vanishing.is_rising(each.segments) }
+
+  // A very short segment supports nothing.
+  claim every each in result.vanishing_points {
+    every index in each.segments {
+      vanishing.is_long(photo, index, thresholds.min_length_px(photo.frame))
+    }
+  }
+
+  // The crop shows nothing from outside the corrected picture.
+  claim result.crop.is_inside(result.transform.to_original, photo.frame)
+
+  // Either enough verticals agree, or the photo is left exactly as it was.
+  claim match result.verdict.value {
+    :straightened(found) => found.vertical < result.vanishing_points.size
+      and result.vanishing_points[found.vertical].segments.size >= thresholds.min_verticals
+    :review(_) => result.changes_nothing(photo.frame)
+  }
+
   frame = photo.frame
-  points = vanishing.find(photo, frame.diagonal() * thresholds.min_length / 100.0)
+  points = vanishing.find(photo, thresholds.min_length_px(frame))
   supports =
     points.map(each => Support { point: in_pixels(each.point, frame), segments: each.segments })
   (camera_lens, focal_source) = focal.lens_for(photo, points.map(each => each.point))

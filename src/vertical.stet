@@ -82,6 +82,10 @@ fn likeliest(all: [Direction]) -> Size? {
 
 // Returns the position of the vertical vanishing point, or fails with the reason to doubt it.
 pub fn choose(points: [VanishingPoint], camera_lens: Lens, min_verticals: MinVerticals) -> Size {
+  claim if succeeds {
+    result < points.size and points[result].lines.size >= min_verticals
+  }
+
   all = points.map(each => camera_lens.direction(each.point))
   index = likeliest(all) else fail Doubt.too_few_verticals
 
