@@ -1,4 +1,5 @@
 import vectors { vec2 }
+import ./photo { Segment }
 import ./scene { Camera, Scene, across, ahead, climbing, plumb, warp }
 
 type Pan = Int where -45 <= it <= 45
@@ -63,4 +64,22 @@ test "a steep ceiling isn't straightened, even if a wrong lens would square it w
   scene = Scene(Camera { tilt: -13.0, focal_px: 3000.0 }).edges(across, 25).edges(ahead, 25)
   photo = Photo { ..scene.edges(climbing(60.0), 30).photo(), focal_px: none }
   expect estimate(photo).verdict.value is :review(_)
+}
+
+// So coarse a grid gives many segments that are dots, duplicates, in line or exactly parallel.
+type GridLine = Int where 0 <= it <= 4
+
+test "degenerate segments still get a report with finite numbers" (
+  ends: List<[GridLine; 4]>,
+  frame: Frame,
+) {
+  cell = frame.center().scale(0.5)
+  segments = ends.map(each => Segment {
+    from: vec2(F64(each[0]), F64(each[1])).times(cell),
+    to: vec2(F64(each[2]), F64(each[3])).times(cell),
+  })
+
+  photo = Photo { id: "grid", frame, focal_px: none, segments }
+  printed = json.encode(estimate(photo, Thresholds { min_length: 0.1, min_verticals: 3 }))
+  expect not printed.contains("NaN") and not printed.contains("Infinity")
 }

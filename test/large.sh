@@ -1,0 +1,31 @@
+#!/bin/sh
+# Runs a day's photos, and one photo with a million segments, through the built program.
+set -eu
+
+# Prints $1 photos with $2 segments each. Half are level, and half meet 20,000 pixels above the
+# center, so the tilt is atan(2000 / 20000), or 5.71 degrees.
+photos() {
+  awk -v photos="$1" -v segments="$2" 'BEGIN {
+    for (photo = 0; photo < photos; photo++) {
+      printf "{\"id\":\"%d\",\"width\":4000,\"height\":3000,\"focal_px\":2000,\"segments\":[", photo
+      for (segment = 0; segment < segments; segment++) {
+        x = rand() * 3600
+        y = 500 + rand() * 2500
+        to_x = segment % 2 ? x + 400 : x + (2000 - x) / 50
+        to_y = segment % 2 ? y : y - (18500 + y) / 50
+        printf "%s[%.3f,%.3f,%.3f,%.3f]", segment ? "," : "", x, y, to_x, to_y
+      }
+      print "]}"
+    }
+  }'
+}
+
+expect_all_straightened() {
+  photos "$1" "$2" > in
+  "$PROGRAM" in > out
+  count=$(grep -c '"tilt_degrees":5.71,"roll_degrees":0,' out || true)
+  [ "$count" = "$1" ] || { echo "only $count of $1 photos have the right tilt"; exit 1; }
+}
+
+expect_all_straightened 5000 300
+expect_all_straightened 1 1000000
