@@ -6,6 +6,11 @@
   and under 5 separate lines. Both are options, and neither has been tuned on real photos.
 - What shape should the crop have? We keep the photo's own proportions, so that it fits the same
   slot in a listing.
+- How large a lean should be corrected unseen? A steep ceiling seen by a tilted camera can look just
+  like walls, if neither the true verticals nor two level directions show. We stop at 20° if a corner
+  of the room confirms the vertical, and otherwise at 15°. A ceiling of about 55° or more can still
+  pass in such a photo, mostly without `focal_px`, which breaks rule 5. Lower limits would send more
+  good photos for review.
 
 ## Rules that must always hold
 1. No segment supports two vanishing points.
@@ -14,3 +19,18 @@
 4. A photo with too few agreeing verticals is left unchanged and sent for review.
 5. In a straightened photo it's the walls that stand straight, not a stair rail or a sloped ceiling.
 6. Every photo gets one answer, which is the same on every run and whatever else is in the batch.
+
+## Other rules
+- The lens is taken to have no distortion, and its axis to pass through the picture's center.
+- Only tilt and roll are undone. A wall that was shot at an angle stays at that angle.
+- A line is invalid if a side is over 100,000 pixels, if `focal_px` isn't 0.1 to 100 times the
+  diagonal, or if a segment ends more than 2% of the diagonal outside the picture.
+- Blank lines and unknown fields are skipped, and ids needn't be unique.
+- A segment supports the first vanishing point found that it aims at within 1.5°. At most 8 are found.
+- A point that luck could explain is dropped, and its segments support nothing. So a cluttered photo
+  may need more verticals than `--min-verticals`.
+- The pieces of one straight edge count as one vertical.
+- The verticals have to span a tenth of the diagonal, and leaving one out may move the answer by 1°.
+- A vertical that no corner confirms has to lean 10° less than any rival.
+- A direction that leans over 35° isn't counted as vertical at all.
+- With no `focal_px` and no corner to estimate it from, it's taken as half the diagonal.
