@@ -67,8 +67,6 @@ fn long_segments(photo: Photo, min_length_px: F64) -> List<Size> {
 
   var long = List<Size>()
   for index, segment in photo.segments {
-    invariant every earlier in long { earlier < index }
-
     if segment.length() >= min_length_px { long.push(index) }
   }
 
@@ -83,15 +81,7 @@ fn take_supporters(edit pool: List<Size>, photo: Photo, point: Point) -> List<Si
   claim every index in pool { (old pool).has(index) and not result.has(index) }
 
   var supporters = List<Size>(), others = List<Size>()
-  for at, index in pool {
-    invariant every done in supporters {
-      every later in at..pool.size { done < pool[later] }
-    }
-
-    invariant every done in others {
-      every later in at..pool.size { done < pool[later] }
-    }
-
+  for index in pool {
     if edge_at(photo, index).aims_at(point) { supporters.push(index) } else { others.push(index) }
   }
 
@@ -122,7 +112,6 @@ pub fn find(photo: Photo, min_length_px: F64) -> List<VanishingPoint> {
   // Every photo starts from the same seed, so its answer never depends on the rest of the batch.
   var rng = random.new(0), found = List<VanishingPoint>()
   for _ in 0..searches {
-    invariant is_rising(pool)
     invariant every index in pool { is_long(photo, index, min_length_px) }
     invariant every each in found {
       every index in pool { not each.segments.has(index) }

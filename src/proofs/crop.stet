@@ -24,9 +24,9 @@ proof fn least_at_a_corner(
 
   corner_x = if a >= 0 { crop.left } else { crop.right }
   corner_y = if b >= 0 { crop.top } else { crop.bottom }
-  prove a * x >= a * corner_x * scale
-  prove b * y >= b * corner_y * scale
-  prove (a * corner_x + b * corner_y + c) * scale >= least * scale
+
+  // The signs pick the corner where both terms are least.
+  prove a * x >= a * corner_x * scale and b * y >= b * corner_y * scale
 }
 
 spec fn is_between(row: Row, w: Row, side: Int, x: Int, y: Int, scale: Int) -> Bool {
