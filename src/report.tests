@@ -1,23 +1,11 @@
 import vectors { vec2 }
 import ./photo { Segment }
-import ./scene { Camera, Scene, across, ahead, climbing, plumb, warp }
+import ./scene { Camera, Scene, across, ahead, climbing, plumb }
 
 type Pan = Int where -45 <= it <= 45
 type Tilt = Int where -18 <= it <= 18
 type Roll = Int where -8 <= it <= 8
 type Pitch = Int where 25 <= it <= 70
-
-// The most that a plumb edge still leans after the transform, in degrees.
-fn worst_lean(report: Report, camera: Camera) -> F64 {
-  var worst = 0.0
-  for pixel in [vec2(0.0, 1500.0), vec2(4000.0, 1500.0)] {
-    below = pixel + camera.heading(plumb, pixel).scale(100.0)
-    run = warp(report.transform.to_corrected, below) - warp(report.transform.to_corrected, pixel)
-    worst = max(worst, run.x.atan2(run.y).abs().to_degrees())
-  }
-
-  worst
-}
 
 test "a cluttered room with a slope is straightened" (
   pan: Pan,
@@ -32,7 +20,7 @@ test "a cluttered room with a slope is straightened" (
 
   expect found.tilt_degrees.is_near(camera.tilt, 0.5)
     and found.roll_degrees.is_near(camera.roll, 0.5)
-  expect worst_lean(report, camera) < 0.5
+  expect camera.worst_lean(report.transform.to_corrected) < 0.5
   expect report.vanishing_points[found.vertical].segments.count(index => index < 20) >= 10
 }
 

@@ -1,5 +1,7 @@
 // Photographs made-up rooms with a pinhole camera, so that tests know the right answer. It shares
 // no geometry with the program. In the room, x is to the right, y is down and z is ahead.
+//
+// Only tests use it. It isn't a .tests file, since a script in test/ couldn't import one.
 import random
 import vectors { Vec2, Vec3, vec2, vec3 }
 import ./photo { Frame, Photo, Segment }
@@ -104,6 +106,49 @@ pub fn Scene.broken_edge(
   self
 }
 
+// Returns none for a place that's outside the picture or behind the camera.
+fn Camera.pixel_of(self, place: Vec3<F64>) -> Vec2<F64>? {
+  size = vec2(F64(@frame.width), F64(@frame.height))
+  seen = @sees(place)
+  pixel = seen.xy().scale(@focal_px / seen.z) + size.scale(0.5)
+  if seen.z > 0.0 and 0.0 <= pixel.x <= size.x and 0.0 <= pixel.y <= size.y { pixel } else { none }
+}
+
+// A flat part of the room, in meters from the camera. It's all the places that are up to one
+// `along` and one `beside` from the `corner`.
+pub data Panel { corner: Vec3<F64>, along: Vec3<F64>, beside: Vec3<F64> }
+
+// Edges that run along the panel. There are fewer than `count` if it's mostly out of sight.
+pub fn Scene.edges_on(take self, panel: Panel, count: Int) -> Scene {
+  goal = @segments.size + count
+  for _ in 0..20 * count {
+    if @segments.size == goal { break }
+    share = 0.1 + 0.5 * @rng.float().powi(2)
+    start = panel.corner
+      + panel.beside.scale(@rng.float())
+      + panel.along.scale((1.0 - share) * @rng.float())
+    from = @camera.pixel_of(start) else continue
+    to = @camera.pixel_of(start + panel.along.scale(share)) else continue
+    segment = Segment { from: @blur(from), to: @blur(to) }
+    @segments.push(segment)
+  }
+
+  self
+}
+
+// Edges of leaves and patterned fabric, which are just long enough to count by default.
+pub fn Scene.short_strays(take self, count: Int) -> Scene {
+  size = vec2(F64(@camera.frame.width), F64(@camera.frame.height))
+  for _ in 0..count {
+    from = vec2(@rng.float(), @rng.float()).times(size).scale(0.9) + size.scale(0.05)
+    heading = vec2(@rng.normal(), @rng.normal()).normalize_or_zero()
+    to = from + heading.scale(size.length() * (0.02 + 0.02 * @rng.float()))
+    @segments.push(Segment { from, to })
+  }
+
+  self
+}
+
 pub fn Scene.photo(self) -> Photo {
   Photo { id: "room", frame: @camera.frame, focal_px: @camera.focal_px, segments: @segments }
 }
@@ -113,4 +158,17 @@ pub fn warp(matrix: Matrix, pixel: Vec2<F64>) -> Vec2<F64> {
   parts =
     matrix.map(row => F64(row[0].units) * pixel.x + F64(row[1].units) * pixel.y + F64(row[2].units))
   vec2(parts[0] / parts[2], parts[1] / parts[2])
+}
+
+// The most that a plumb edge still leans after the transform, in degrees.
+pub fn Camera.worst_lean(self, to_corrected: Matrix) -> F64 {
+  var worst = 0.0
+  for x in [0.0, F64(@frame.width)] {
+    pixel = vec2(x, F64(@frame.height) / 2.0)
+    below = pixel + @heading(plumb, pixel).scale(100.0)
+    run = warp(to_corrected, below) - warp(to_corrected, pixel)
+    worst = max(worst, run.x.atan2(run.y).abs().to_degrees())
+  }
+
+  worst
 }

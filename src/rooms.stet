@@ -1,0 +1,113 @@
+// Draws whole rooms at random, for tests. The camera, the picture's size, the detector's noise and
+// the number of edges all vary, and half of the photos don't give their focal length.
+import random { Rng }
+import vectors { Vec3, vec3 }
+import ./photo { Frame, Photo }
+import ./scene { Camera, Panel, Scene, across, ahead, climbing, plumb }
+
+pub table Kind | fewest_verticals: Int | most_verticals: Int | short_strays: Int {
+  plain        | 6                     | 25                  | 0
+  stairs       | 6                     | 25                  | 0
+  sloped       | 0                     | 25                  | 0
+  attic        | 6                     | 15                  | 0
+  bare_attic   | 0                     | 4                   | 0
+  leafy        | 25                    | 25                  | 400
+}
+
+pub data Room { camera: Camera, photo: Photo }
+
+const frames = [
+  Frame { width: 4000, height: 3000 },
+  Frame { width: 3000, height: 4000 },
+  Frame { width: 6000, height: 4000 },
+  Frame { width: 1920, height: 1080 },
+]
+
+// Meters from the camera down to the floor.
+const eye_height = 1.5
+
+fn between(edit rng: Rng, low: F64, high: F64) -> F64 { low + (high - low) * rng.float() }
+
+fn count(edit rng: Rng, fewest: Int, most: Int) -> Int { fewest + rng.below(most - fewest + 1) }
+
+fn toss(edit rng: Rng) -> Bool { rng.below(2) == 0 }
+
+fn left_or_right(edit rng: Rng) -> F64 {
+  if toss(edit rng) { -1.0 } else { 1.0 }
+}
+
+fn any_camera(edit rng: Rng) -> Camera {
+  frame = frames[rng.below(frames.size)]
+  Camera {
+    pan: between(edit rng, -45.0, 45.0),
+    tilt: between(edit rng, -12.0, 12.0),
+    roll: between(edit rng, -5.0, 5.0),
+    focal_px: frame.radius() * between(edit rng, 0.7, 1.4),
+    frame,
+  }
+}
+
+// The verticals are either strewn over the picture, or on three walls. Then they're often bunched,
+// and a wall that's out of sight shows none.
+fn with_verticals(take scene: Scene, verticals: Int, edit rng: Rng) -> Scene {
+  if toss(edit rng) { return scene.edges(plumb, verticals) }
+
+  left = vec3(-between(edit rng, 1.0, 3.0), eye_height, 0.0)
+  width = across.scale(between(edit rng, 1.0, 3.0) - left.x)
+  depth = ahead.scale(between(edit rng, 3.0, 7.0))
+  along = plumb.scale(-2.6)
+  scene
+    .edges_on(Panel { corner: left + depth, along, beside: width }, verticals - verticals / 3 * 2)
+    .edges_on(Panel { corner: left, along, beside: depth }, verticals / 3)
+    .edges_on(Panel { corner: left + width, along, beside: depth }, verticals / 3)
+}
+
+// The rail, the skirting and the moldings of a stair that climbs along a side wall.
+fn with_stair(take scene: Scene, edit rng: Rng) -> Scene {
+  wall = left_or_right(edit rng) * between(edit rng, 0.1, 2.0)
+  corner = vec3(wall, eye_height, between(edit rng, 1.0, 3.0))
+  along = climbing(between(edit rng, 30.0, 45.0)).scale(4.0)
+  scene.edges_on(Panel { corner, along, beside: -plumb }, count(edit rng, 4, 25))
+}
+
+// The direction that climbs at a pitch, toward a level direction.
+fn rising(toward: Vec3<F64>, degrees: F64) -> Vec3<F64> {
+  toward.scale(degrees.to_radians().cos()) - plumb.scale(degrees.to_radians().sin())
+}
+
+// Steep rafters that climb from a side wall, either strewn over the picture or only over that wall.
+fn with_rafters(take scene: Scene, edit rng: Rng) -> Scene {
+  side = left_or_right(edit rng)
+  rafter = rising(across.scale(-side), between(edit rng, 70.0, 80.0))
+  rafters = count(edit rng, 8, 30)
+  if toss(edit rng) { return scene.edges(rafter, rafters) }
+
+  corner = vec3(side * between(edit rng, 1.0, 2.5), 0.5, 1.0)
+  scene.edges_on(Panel { corner, along: rafter.scale(2.5), beside: ahead.scale(5.0) }, rafters)
+}
+
+// A slope of any pitch, which climbs from any of the four walls.
+fn with_slope(take scene: Scene, edit rng: Rng) -> Scene {
+  toward = [ahead, across, -ahead, -across][rng.below(4)]
+  scene.edges(rising(toward, between(edit rng, 25.0, 80.0)), count(edit rng, 0, 30))
+}
+
+pub fn draw(kind: Kind, seed: Int) -> Room {
+  var rng = random.new(seed)
+  camera = any_camera(edit rng)
+  noise_px = camera.frame.radius() * between(edit rng, 0.0002, 0.0008)
+  verticals = count(edit rng, kind.fewest_verticals, kind.most_verticals)
+  walls = with_verticals(Scene(camera, rng.below(1 << 32), noise_px), verticals, edit rng)
+    .edges(across, count(edit rng, 0, 30))
+    .edges(ahead, count(edit rng, 0, 30))
+  built = match kind {
+    :plain | :leafy => walls
+    :stairs => with_stair(walls, edit rng)
+    :sloped => with_slope(walls, edit rng)
+    :attic | :bare_attic => with_rafters(walls, edit rng)
+  }
+
+  furnished = built.clutter(count(edit rng, 0, 30)).short_strays(kind.short_strays)
+  focal_px: F64? = if toss(edit rng) { camera.focal_px } else { none }
+  Room { camera, photo: Photo { ..furnished.photo(), id: "{kind.name} {seed}", focal_px } }
+}
