@@ -45,17 +45,21 @@ pub fn Edge.aims_at(self, point: Point) -> Bool {
   @reach(point) > point.z.abs() * @length / 2.0 and @miss(point) <= tolerance
 }
 
+// How many radians the edge's direction is off, if its ends are misplaced in opposite ways.
+fn Edge.blur(self) -> F64 { 2.0 * end_noise / @length }
+
 // How strongly the edge speaks for the point. A short edge's direction is blurred, so it counts
 // for less. But no vote is over 1, or one long stray would outvote several true edges.
 pub fn Edge.vote(self, point: Point) -> F64 {
   if not @aims_at(point) { return 0.0 }
-  blur = 2.0 * end_noise / @length
-  (1.0 - @miss(point) / tolerance) * tolerance / (tolerance + blur)
+  (1.0 - @miss(point) / tolerance) * tolerance / (tolerance + @blur())
 }
 
-// The allowance grows with distance, since the edge's own direction is a little off.
+// The allowance grows with distance, since the edge's own direction is off, and more so if it's
+// short.
 fn Edge.is_in_line_with(self, other: Edge) -> Bool {
-  allowance = 8.0 * end_noise + (other.middle - @middle).length() * tolerance / 2.0
+  drift = max(tolerance / 2.0, 3.0 * @blur())
+  allowance = 8.0 * end_noise + (other.middle - @middle).length() * drift
   @line.dot(Vec3.of(other.middle, 1.0)).abs() <= allowance
 }
 

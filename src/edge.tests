@@ -32,6 +32,12 @@ test "an edge doesn't aim at a point on itself" {
   expect not edge(400.0, 250.0, 400.0, 350.0).aims_at(point_at(400.0, each(300.0, 340.0)))
 }
 
+test "short pieces that a detector skewed are one line, and the next post is another" {
+  post = [edge(100.0, 20.0, 101.0, 45.0), edge(101.0, 550.0, 100.0, 575.0)]
+  expect separate_lines(post) == post[..1]
+  expect separate_lines(post + [edge(200.0, 550.0, 200.0, 575.0)]).size == 2
+}
+
 test "refitting closes in on the point that the edges share, and ignores other edges" {
   edges = [
     edge(0.0, 600.0, 100.0, 300.0),

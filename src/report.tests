@@ -33,6 +33,15 @@ test "a photo with too few verticals is left unchanged, and sent for review" {
   expect report.vanishing_points.size >= 3
 }
 
+test "four door frames are too few verticals, however many short pieces they're found in" {
+  var scene = Scene(Camera { tilt: 3.0 }, each(0..10), noise_px: 1.25)
+  for x in [500.0, 1400.0, 2300.0, 3200.0] {
+    scene = scene.broken_edge(plumb, vec2(x, 100.0), 20, 110.0)
+  }
+
+  expect estimate(scene.photo()).verdict.value == :review(Review { reason: :too_few_verticals })
+}
+
 test "a vanishing point is given in pixels, or as a direction if it's at infinity" {
   // The camera's axis is 10 degrees above level, so y is 1500 - 2000 / tan 10°.
   tilted = estimate(Scene(Camera { tilt: 10.0 }, noise_px: 0.0).edges(plumb, 9).photo())
