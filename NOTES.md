@@ -28,7 +28,7 @@
 - Blank lines and unknown fields are skipped, and ids needn't be unique.
 - A segment supports the first vanishing point found that it aims at within 1.5°. At most 8 are found.
 - A point that luck could explain is dropped, and its segments support nothing. So a cluttered photo
-  may need more verticals than `--min-verticals`.
+  may need more verticals than `--min-verticals`, though fewer if they're long or aim precisely.
 - The pieces of one straight edge count as one vertical, and so do short edges that could be.
 - The verticals have to span a tenth of the diagonal, and leaving one out may move the answer by 1°.
 - A vertical that no corner confirms has to lean 10° less than any rival.

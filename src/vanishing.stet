@@ -46,11 +46,6 @@ fn longest_first(photo: Photo, indexes: [Size]) -> List<Edge> {
   indexes.map(index => edge_at(photo, index)).sorted_by(each => -each.length)
 }
 
-fn is_believable(point: Point, edges: [Edge]) -> Bool {
-  agreeing = edges.filter(each => each.aims_at(point))
-  not chance.is_coincidence(edge.separate_lines(agreeing).size, edges.size - agreeing.size)
-}
-
 pub spec fn is_rising(indexes: [Size]) -> Bool {
   every j in 0..indexes.size {
     every i in 0..j { indexes[i] < indexes[j] }
@@ -124,7 +119,7 @@ pub fn find(photo: Photo, min_length_px: F64) -> List<VanishingPoint> {
     segments = take_supporters(edit pool, photo, point)
 
     // A coincidence's edges stay out of the pool, or the next search would find it again.
-    if not is_believable(point, edges) { continue }
+    if chance.is_coincidence(point, edges) { continue }
     lines = edge.separate_lines(longest_first(photo, segments))
     found.push(VanishingPoint { point, segments, lines })
   }

@@ -53,6 +53,11 @@ test "a room's directions are found among as much clutter again" {
   for direction in [plumb, across, ahead] { expect points.any(point => point.is_toward(direction)) }
 }
 
+test "hundreds of short strays don't hide the verticals, or make a point of their own" {
+  scene = Scene(camera, each(1..=3)).edges(plumb, 25).short_strays(400)
+  expect find(scene.photo(), 100.0) is [only] and only.is_toward(plumb)
+}
+
 test "the pieces of one edge all support its point, and count as one line" {
   var scene = Scene(camera)
   for x in [500.0, 1500.0, 2500.0, 3500.0] { scene = scene.broken_edge(plumb, vec2(x, 100.0), 6) }
