@@ -15,6 +15,9 @@ pub const tolerance = 1.5.to_radians().sin()
 // How far a detector typically misplaces a segment's end, which is a pixel in a 10-megapixel photo.
 const end_noise = 0.0005
 
+// How far a built edge is typically off the direction that it's meant to have, in radians.
+const out_of_true = 0.15.to_radians()
+
 const fit_steps = 8
 
 // `line` is scaled so that its x and y are a unit normal.
@@ -49,11 +52,15 @@ pub fn Edge.aims_at(self, point: Point) -> Bool {
 fn Edge.blur(self) -> F64 { 2.0 * end_noise / @length }
 
 // How strongly the edge speaks for the point. A short edge's direction is blurred, so it counts
-// for less. But no vote is over 1, or one long stray would outvote several true edges.
+// for less. But no vote is over 1, or one long stray would outvote several true edges. The vote
+// halves at the edge's usual miss, so a point that two families both roughly aim at gets little.
 pub fn Edge.vote(self, point: Point) -> F64 {
   if not @aims_at(point) { return 0.0 }
-  (1.0 - @miss(point) / tolerance) * tolerance / (tolerance + @blur())
+  usual_miss = out_of_true + @blur()
+  tolerance / (tolerance + @blur()) / (1.0 + (@miss(point) / usual_miss).powi(2))
 }
+
+pub fn consensus(point: Point, edges: [Edge]) -> F64 { edges.sum(each => each.vote(point)) }
 
 // The allowance grows with distance, since the edge's own direction is off, and more so if it's
 // short.

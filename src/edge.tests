@@ -32,6 +32,12 @@ test "an edge doesn't aim at a point on itself" {
   expect not edge(400.0, 250.0, 400.0, 350.0).aims_at(point_at(400.0, each(300.0, 340.0)))
 }
 
+test "a long edge's exact aim is worth three that miss by half a degree" {
+  plumb = edge(400.0, 50.0, 400.0, 550.0)
+  expect 3.0 * plumb.vote(point_at(409.0, -700.0)) < plumb.vote(point_at(400.0, -700.0)) <= 1.0
+  expect plumb.vote(point_at(427.0, -700.0)) == 0.0
+}
+
 test "short pieces that a detector skewed are one line, and the next post is another" {
   post = [edge(100.0, 20.0, 101.0, 45.0), edge(101.0, 550.0, 100.0, 575.0)]
   expect separate_lines(post) == post[..1]

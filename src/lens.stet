@@ -1,6 +1,6 @@
 // The lens turns a vanishing point into the direction that its edges have in the room.
 import vectors { Vec3 }
-import ./edge { Point }
+import ./edge { Edge, Point }
 
 // A unit vector on the camera's axes: x is to the right, y is down and z is ahead. An edge runs
 // both ways, so its negative is the same direction.
@@ -14,6 +14,12 @@ pub data Lens { focal: F64 }
 
 pub fn Lens.direction(self, point: Point) -> Direction {
   Vec3.of(point.xy(), point.z * @focal).normalize() else panic("a focal length isn't 0")
+}
+
+// The normal of the plane through the camera and the edge. Its direction in the room is in that
+// plane.
+pub fn Lens.plane(self, seen: Edge) -> Direction {
+  Vec3.of(seen.line.xy(), seen.line.z / @focal).normalize() else panic("a line has a unit normal")
 }
 
 // From 0 to 90.

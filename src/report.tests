@@ -1,5 +1,6 @@
 import vectors { vec2 }
 import ./photo { Segment }
+import ./rooms { Room }
 import ./scene { Camera, Scene, across, ahead, climbing, plumb }
 
 type Pan = Int where -45 <= it <= 45
@@ -22,6 +23,16 @@ test "a cluttered room with a slope is straightened" (
     and found.roll_degrees.is_near(camera.roll, 0.5)
   expect camera.worst_lean(report.transform.to_corrected) < 0.5
   expect report.vanishing_points[found.vertical].segments.count(index => index < 20) >= 10
+}
+
+fn is_straight_or_reviewed(room: Room) -> Bool {
+  report = estimate(room.photo)
+  report.verdict.value is :review(_) or room.camera.worst_lean(report.transform.to_corrected) < 1.0
+}
+
+// Each of these was once straightened to a point that the rail shared with some of the verticals.
+test "a stair rail along a side wall doesn't leave the walls leaning" {
+  expect is_straight_or_reviewed(rooms.draw(:stairs, each(377, 807, 936, 959, 993)))
 }
 
 test "a photo with too few verticals is left unchanged, and sent for review" {

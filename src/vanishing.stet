@@ -20,8 +20,6 @@ pub data VanishingPoint {
   lines: List<Edge>,     // the longest supporter on each separate line
 }
 
-fn consensus(point: Point, edges: [Edge]) -> F64 { edges.sum(each => each.vote(point)) }
-
 fn strongest_point(edges: [Edge], edit rng: random.Rng) -> Point? {
   if edges.size < 2 { return none }
 
@@ -30,7 +28,7 @@ fn strongest_point(edges: [Edge], edit rng: random.Rng) -> Point? {
     first = rng.below(edges.size)
     second = rng.below(edges.size)
     candidate = edges[first].meet(edges[second]) else continue
-    score = consensus(candidate, edges)
+    score = edge.consensus(candidate, edges)
     if score > best_score {
       best = candidate
       best_score = score
@@ -44,6 +42,12 @@ fn edge_at(photo: Photo, index: Size) -> Edge { Edge(photo.segments[index], phot
 
 fn longest_first(photo: Photo, indexes: [Size]) -> List<Edge> {
   indexes.map(index => edge_at(photo, index)).sorted_by(each => -each.length)
+}
+
+fn searched(photo: Photo, indexes: [Size]) -> List<Edge> {
+  var edges = longest_first(photo, indexes)
+  edges.truncate(searched_edges)
+  edges
 }
 
 pub spec fn is_rising(indexes: [Size]) -> Bool {
@@ -112,9 +116,7 @@ pub fn find(photo: Photo, min_length_px: F64) -> List<VanishingPoint> {
       every index in pool { not each.segments.has(index) }
     }
 
-    var edges = longest_first(photo, pool)
-    edges.truncate(searched_edges)
-
+    edges = searched(photo, pool)
     point = strongest_point(edges, edit rng) else break
     segments = take_supporters(edit pool, photo, point)
 
@@ -125,4 +127,14 @@ pub fn find(photo: Photo, min_length_px: F64) -> List<VanishingPoint> {
   }
 
   found
+}
+
+// The longest of the edges that could have supported a point, and don't.
+pub fn leftovers(photo: Photo, min_length_px: F64, points: [VanishingPoint]) -> List<Edge> {
+  var is_taken = List.filled(photo.segments.size, false)
+  for each in points {
+    for index in each.segments { is_taken[index] = true }
+  }
+
+  searched(photo, long_segments(photo, min_length_px).filter(index => not is_taken[index]))
 }

@@ -2,6 +2,7 @@
 // stair rails may outnumber the walls' edges, so this goes by the room's right angles.
 import ./edge { Edge }
 import ./lens { Direction, Lens, lean }
+import ./second_look
 import ./vanishing { VanishingPoint }
 
 // A direction that leans by more degrees than this isn't even a candidate.
@@ -81,7 +82,12 @@ fn likeliest(all: [Direction]) -> Size? {
 }
 
 // Returns the position of the vertical vanishing point, or fails with the reason to doubt it.
-pub fn choose(points: [VanishingPoint], camera_lens: Lens, min_verticals: MinVerticals) -> Size {
+pub fn choose(
+  points: [VanishingPoint],
+  leftovers: [Edge],
+  camera_lens: Lens,
+  min_verticals: MinVerticals,
+) -> Size {
   claim if succeeds {
     result < points.size and points[result].lines.size >= min_verticals
   }
@@ -93,6 +99,9 @@ pub fn choose(points: [VanishingPoint], camera_lens: Lens, min_verticals: MinVer
   if points[index].lines.size < min_verticals { fail Doubt.too_few_verticals }
   if spread(points[index].lines) < min_spread { fail Doubt.verticals_too_close }
   if rests_on_one_line(points[index], camera_lens) { fail Doubt.rests_on_one_line }
+  if second_look.has_close_fit(points[index].point, points, leftovers, camera_lens) {
+    fail Doubt.ambiguous_vertical
+  }
 
   if is_confirmed(all[index], all) {
     if lean(all[index]) > max_confirmed_lean { fail Doubt.leans_too_far }

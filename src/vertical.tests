@@ -5,7 +5,8 @@ const true_lens = Lens { focal: 0.8 }
 
 fn vertical_of(scene: Scene, min_verticals: MinVerticals = 5) -> Direction {
   points = vanishing.find(scene.photo(), 100.0)
-  true_lens.direction(points[choose(points, true_lens, min_verticals)].point)
+  leftovers = vanishing.leftovers(scene.photo(), 100.0, points)
+  true_lens.direction(points[choose(points, leftovers, true_lens, min_verticals)].point)
 }
 
 fn is_plumb(direction: Direction, camera: Camera) -> Bool {
@@ -75,4 +76,21 @@ test "a tilt that hangs on one leaning edge isn't believed" {
   // This broom leans by only 3 degrees, so it joins the posts and suggests a tilt of 2.
   scene = scene.broken_edge(vec3(0.05, 1.0, 0.0), vec2(3500.0, 300.0), 1, 2400.0)
   expect vertical_of(scene) fails :rests_on_one_line
+}
+
+test "two families of edges that are a few degrees apart can't both be plumb" {
+  camera = Camera { roll: 3.0 }
+  var posts = Scene(camera, noise_px: 0.0)
+  for post in 1..=6 {
+    posts = posts.broken_edge(plumb, vec2(F64(post) * 550.0, 200.0), 1, 900.0)
+  }
+
+  expect is_plumb(vertical_of(posts), camera)
+
+  // These lean as the camera does, so they look more upright than the posts.
+  for board in 1..=6 {
+    posts = posts.broken_edge(vec3(-0.05, 1.0, 0.0), vec2(F64(board) * 550.0, 1800.0), 1, 900.0)
+  }
+
+  expect vertical_of(posts) fails :ambiguous_vertical
 }
