@@ -32,6 +32,7 @@
 - The pieces of one straight edge count as one vertical, and so do short edges that could be.
 - The verticals have to span a tenth of the diagonal, and leaving one out may move the answer by 1°.
 - A vertical is ambiguous if a point 1.5° to 8° from it fits the nearby lines about as well.
-- A vertical that no corner confirms has to lean 10° less than any rival.
+- A vertical that no corner confirms has to lean 10° less than any rival, and the rival over 15°.
+  Edges that are too few to be listed as a vanishing point can still be a rival.
 - A direction that leans over 35° isn't counted as vertical at all.
 - With no `focal_px` and no corner to estimate it from, it's taken as half the diagonal.

@@ -32,7 +32,7 @@ fn lucky_points(agreeing: Size, others: Size, precision: F64 = edge.tolerance) -
 
 // How many points as good as this one luck is expected to give. Short strays mustn't drown out long
 // edges, so it looks at all the edges, then at the longer half, and so on, at each precision.
-fn luck(point: Point, longest_first: [Edge]) -> F64 {
+pub fn luck(point: Point, longest_first: [Edge]) -> F64 {
   var looks = List<F64>(), count = longest_first.size
   while looks.is_empty() or count >= fewest_judged {
     aiming = longest_first[..count].filter(each => each.aims_at(point))

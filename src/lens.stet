@@ -6,6 +6,9 @@ import ./edge { Edge, Point }
 // both ways, so its negative is the same direction.
 pub type Direction = Vec3<F64>
 
+// The vertical, as a level camera sees it.
+pub const upright: Direction = vectors.vec3(0.0, 1.0, 0.0)
+
 // How many degrees a corner may be off a right angle.
 const square_tolerance = 3.0
 
@@ -28,7 +31,7 @@ pub fn degrees_between(a: Direction, b: Direction) -> F64 {
 }
 
 // How many degrees the camera is off level, if this direction is the vertical.
-pub fn lean(direction: Direction) -> F64 { degrees_between(direction, vectors.vec3(0.0, 1.0, 0.0)) }
+pub fn lean(direction: Direction) -> F64 { degrees_between(direction, upright) }
 
 pub fn is_square(a: Direction, b: Direction) -> Bool {
   degrees_between(a, b) >= 90.0 - square_tolerance

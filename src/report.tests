@@ -35,6 +35,11 @@ test "a stair rail along a side wall doesn't leave the walls leaning" {
   expect is_straight_or_reviewed(rooms.draw(:stairs, each(377, 807, 936, 959, 993)))
 }
 
+// Each of these has a few true verticals, and was once straightened to its rafters.
+test "steep rafters that climb from a side wall don't stand in for faint verticals" {
+  expect is_straight_or_reviewed(rooms.draw(:attic, each(17, 203, 253, 259, 301)))
+}
+
 test "a photo with too few verticals is left unchanged, and sent for review" {
   scene = Scene(Camera { pan: 30.0, tilt: 9.0 }).edges(plumb, each(0..=4))
   report = estimate(scene.edges(across, 20).edges(ahead, 20).edges(climbing(38.0), 20).photo())

@@ -1,5 +1,6 @@
 // Looks for another answer than the chosen vertical. The search for vanishing points is greedy: it
 // settles on one point at a time, and never asks what came second.
+import ./chance
 import ./edge { Edge, Point }
 import ./lens { Direction, Lens, degrees_between }
 import ./vanishing { VanishingPoint }
@@ -15,6 +16,10 @@ const close = 8.0
 
 // The chosen fit has to win by this many votes.
 const clear_win = 0.5
+
+// It takes less to doubt a vertical than to believe one, so a faint point may be one that luck
+// would give this many times. Those are counted in all directions, and few of them are upright.
+const faint_luck = 30.0
 
 // The edges that could run within that many degrees of the direction.
 fn passing_near(
@@ -64,4 +69,14 @@ pub fn has_close_fit(
     same_fit < degrees_between(camera_lens.direction(other), direction) <= close
       and votes_by_line(other, edges) > to_beat
   })
+}
+
+// The likeliest direction within `max_lean` degrees of upright that the leftover edges hint at.
+// Five or six true verticals among clutter are too few to be believed, and rafters could then stand
+// in.
+pub fn faint_upright(leftovers: [Edge], max_lean: F64, camera_lens: Lens) -> Direction? {
+  edges = passing_near(leftovers, lens.upright, max_lean, camera_lens)
+  candidates = meetings(edges).filter(point => lens.lean(camera_lens.direction(point)) < max_lean)
+  point = edge.fit(try candidates.max_by(each => edge.consensus(each, edges)), edges)
+  if chance.luck(point, leftovers) <= faint_luck { camera_lens.direction(point) } else { none }
 }

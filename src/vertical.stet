@@ -41,8 +41,11 @@ fn is_confirmed(direction: Direction, all: [Direction]) -> Bool {
   all.any(a => all.any(b => lens.is_corner(direction, a, b)))
 }
 
+// A direction that would have been believed by itself is always a rival.
+fn rival_lean(chosen: Direction) -> F64 { max(lean(chosen) + clear_lead, max_unconfirmed_lean) }
+
 fn is_rival(other: Direction, chosen: Direction) -> Bool {
-  lens.degrees_between(other, chosen) > same_direction and lean(other) < lean(chosen) + clear_lead
+  lens.degrees_between(other, chosen) > same_direction and lean(other) < rival_lean(chosen)
 }
 
 // Two walls say where the vertical is even if no edge shows it, so each right angle is a rival too.
@@ -108,6 +111,8 @@ pub fn choose(
   } else {
     if has_rival(all[index], all) { fail Doubt.ambiguous_vertical }
     if lean(all[index]) > max_unconfirmed_lean { fail Doubt.leans_too_far }
+    faint = second_look.faint_upright(leftovers, rival_lean(all[index]), camera_lens)
+    if faint is some(other) and is_rival(other, all[index]) { fail Doubt.ambiguous_vertical }
   }
 
   index

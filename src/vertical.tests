@@ -57,6 +57,11 @@ test "two upright directions are ambiguous if no corner tells them apart" {
   expect vertical_of(scene) fails :ambiguous_vertical
 }
 
+test "a slope that looks exactly upright doesn't win over verticals that lean by 12 degrees" {
+  scene = Scene(Camera { tilt: 12.0 }).edges(plumb, 15).edges(climbing(102.0), 15)
+  expect vertical_of(scene) fails :ambiguous_vertical
+}
+
 test "the bars of one radiator are too close to show the tilt" {
   var scene = Scene(Camera { tilt: 5.0 })
   for bar in 0..8 {

@@ -10,11 +10,11 @@ const visible_lean = 2.0
 // The seeds are fixed, so the counts repeat exactly. The limits are just above today's counts.
 // A bare attic has too few verticals, so any number of those may go for review.
 table limits(kind: Kind) -> Limits {
-  :plain      => Limits { rooms: 3000, leaning: 2, reviewed: 330 }
-  :stairs     => Limits { rooms: 3000, leaning: 5, reviewed: 395 }
-  :sloped     => Limits { rooms: 2000, leaning: 26, reviewed: 645 }
-  :attic      => Limits { rooms: 2000, leaning: 47, reviewed: 615 }
-  :bare_attic => Limits { rooms: 1000, leaning: 151, reviewed: 1000 }
+  :plain      => Limits { rooms: 3000, leaning: 2, reviewed: 360 }
+  :stairs     => Limits { rooms: 3000, leaning: 5, reviewed: 460 }
+  :sloped     => Limits { rooms: 2000, leaning: 14, reviewed: 675 }
+  :attic      => Limits { rooms: 2000, leaning: 5, reviewed: 695 }
+  :bare_attic => Limits { rooms: 1000, leaning: 128, reviewed: 1000 }
   :leafy      => Limits { rooms: 200, leaning: 0, reviewed: 12 }
 }
 
