@@ -8,9 +8,9 @@
   slot in a listing.
 - How large a lean should be corrected unseen? A steep ceiling seen by a tilted camera can look just
   like walls, if neither the true verticals nor two level directions show. We stop at 20° if a corner
-  of the room confirms the vertical, and otherwise at 15°. A ceiling of about 55° or more can still
-  pass in such a photo, mostly without `focal_px`, which breaks rule 5. Lower limits would send more
-  good photos for review.
+  of the room confirms the vertical, and otherwise at 15°, or at 6° of roll. A ceiling of about 55° or
+  more can still pass in such a photo, mostly without `focal_px`, which breaks rule 5. Lower limits,
+  or always asking for a corner, would send more good photos for review.
 
 ## Rules that must always hold
 1. No segment supports two vanishing points.

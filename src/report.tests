@@ -37,7 +37,7 @@ test "a stair rail along a side wall doesn't leave the walls leaning" {
 
 // Each of these has a few true verticals, and was once straightened to its rafters.
 test "steep rafters that climb from a side wall don't stand in for faint verticals" {
-  expect is_straight_or_reviewed(rooms.draw(:attic, each(17, 203, 253, 259, 301)))
+  expect is_straight_or_reviewed(rooms.draw(:attic, each(17, 146, 203, 253, 259, 301)))
 }
 
 test "a photo with too few verticals is left unchanged, and sent for review" {

@@ -3,6 +3,7 @@
 import ./edge { Edge }
 import ./lens { Direction, Lens, lean }
 import ./second_look
+import ./transform { Attitude }
 import ./vanishing { VanishingPoint }
 
 // A direction that leans by more degrees than this isn't even a candidate.
@@ -12,6 +13,9 @@ const max_candidate_lean = 35.0
 // steep ceiling's, which is likelier if no corner of the room confirms them.
 const max_confirmed_lean = 20.0
 const max_unconfirmed_lean = 15.0
+
+// Photographers tilt far more than they roll, and rafters from a side wall look just like a roll.
+const max_unconfirmed_roll = 6.0
 
 // An unconfirmed vertical has to lean this many degrees less than any rival.
 const clear_lead = 10.0
@@ -75,6 +79,11 @@ fn rests_on_one_line(found: VanishingPoint, camera_lens: Lens) -> Bool {
   false
 }
 
+fn needs_a_corner(direction: Direction) -> Bool {
+  lean(direction) > max_unconfirmed_lean
+    or Attitude.from_vertical(direction).roll.abs().to_degrees() > max_unconfirmed_roll
+}
+
 fn is_candidate(direction: Direction) -> Bool { lean(direction) <= max_candidate_lean }
 
 // Prefers a candidate that a corner confirms, and then the one that leans least.
@@ -110,7 +119,7 @@ pub fn choose(
     if lean(all[index]) > max_confirmed_lean { fail Doubt.leans_too_far }
   } else {
     if has_rival(all[index], all) { fail Doubt.ambiguous_vertical }
-    if lean(all[index]) > max_unconfirmed_lean { fail Doubt.leans_too_far }
+    if needs_a_corner(all[index]) { fail Doubt.leans_too_far }
     faint = second_look.faint_upright(leftovers, rival_lean(all[index]), camera_lens)
     if faint is some(other) and is_rival(other, all[index]) { fail Doubt.ambiguous_vertical }
   }

@@ -34,6 +34,23 @@ test "verticals alone are believed up to 15 degrees, and a whole room up to 20" 
   expect vertical_of(Scene.room(Camera { ..steep, tilt: -36.0 })) fails :too_few_verticals
 }
 
+test "a roll of over 6 degrees is believed only of a whole room" {
+  sign = each(1.0, -1.0)
+  slight = Camera { pan: 30.0, roll: 5.5 * sign }
+  expect is_plumb(vertical_of(Scene(slight).edges(plumb, 12)), slight)
+
+  strong = Camera { pan: 30.0, roll: 6.5 * sign }
+  expect vertical_of(Scene(strong).edges(plumb, 12)) fails :leans_too_far
+  expect is_plumb(vertical_of(Scene.room(strong)), strong)
+}
+
+test "rafters from a side wall aren't taken for a rolled camera's verticals" {
+  rafter = vec3(each(0.18, -0.25), 1.0, 0.0)
+  expect vertical_of(
+    Scene(Camera { pan: 20.0 }).edges(ahead, 20).edges(rafter, 20)
+  ) fails :leans_too_far
+}
+
 test "exactly the least number of verticals is enough" {
   camera = Camera { tilt: 6.0 }
   var scene = Scene(camera)

@@ -12,9 +12,9 @@ const visible_lean = 2.0
 table limits(kind: Kind) -> Limits {
   :plain      => Limits { rooms: 3000, leaning: 2, reviewed: 360 }
   :stairs     => Limits { rooms: 3000, leaning: 5, reviewed: 460 }
-  :sloped     => Limits { rooms: 2000, leaning: 14, reviewed: 675 }
-  :attic      => Limits { rooms: 2000, leaning: 5, reviewed: 695 }
-  :bare_attic => Limits { rooms: 1000, leaning: 128, reviewed: 1000 }
+  :sloped     => Limits { rooms: 2000, leaning: 8, reviewed: 675 }
+  :attic      => Limits { rooms: 2000, leaning: 2, reviewed: 695 }
+  :bare_attic => Limits { rooms: 1000, leaning: 8, reviewed: 1000 }
   :leafy      => Limits { rooms: 200, leaning: 0, reviewed: 12 }
 }
 
