@@ -20,44 +20,56 @@ const out_of_true = 0.15.to_radians()
 
 const fit_steps = 8
 
-// `line` is scaled so that its x and y are a unit normal.
-pub type Edge { pub readonly line: Vec3<F64>, middle: Vec2<F64>, pub readonly length: F64 }
+pub type Edge {
+  pub readonly line: Vec3<F64>,  // scaled so that its x and y are a unit normal
+  middle: Vec2<F64>,
+  pub readonly length: F64,
+  blur: F64,  // how many radians its direction is off, if its ends are misplaced in opposite ways
+}
 
 pub fn Edge.new(segment: Segment, frame: Frame) -> Edge {
   from = (segment.from - frame.center()).scale(1.0 / frame.radius())
   to = (segment.to - frame.center()).scale(1.0 / frame.radius())
   normal = (to - from).perpendicular().normalize() else panic("very short segments were left out")
+  length = (to - from).length()
   Edge {
     line: Vec3.of(normal, -normal.dot(from)),
     middle: from.mix(to, 0.5),
-    length: (to - from).length(),
+    length,
+    blur: 2.0 * end_noise / length,
   }
 }
 
 // Returns none for two edges on the same line.
 pub fn Edge.meet(self, other: Edge) -> Point? { @line.cross(other.line).normalize() }
 
-// The distance from the edge's middle to the point, times the point's z.
-fn Edge.reach(self, point: Point) -> F64 { (point.xy() - @middle.scale(point.z)).length() }
+// The way from the edge's middle to the point, times the point's z.
+fn Edge.run_to(self, point: Point) -> Vec2<F64> { point.xy() - @middle.scale(point.z) }
+
+fn Edge.reach(self, point: Point) -> F64 { @run_to(point).length() }
 
 // The sine of the angle between the edge and the line from its middle to the point.
 pub fn Edge.miss(self, point: Point) -> F64 { @line.dot(point).abs() / @reach(point) }
 
 // A real edge never gets as far as its vanishing point, so one that runs through it doesn't count.
+// This is the search's inner loop, so it compares squares, and starts with the test that most fail.
 pub fn Edge.aims_at(self, point: Point) -> Bool {
-  @reach(point) > point.z.abs() * @length / 2.0 and @miss(point) <= tolerance
+  reach_squared = @run_to(point).length_squared()
+  off_line = @line.dot(point)
+  half_length = point.z * @length / 2.0
+  off_line * off_line <= tolerance * tolerance * reach_squared
+    and reach_squared > half_length * half_length
 }
-
-// How many radians the edge's direction is off, if its ends are misplaced in opposite ways.
-fn Edge.blur(self) -> F64 { 2.0 * end_noise / @length }
 
 // How strongly the edge speaks for the point. A short edge's direction is blurred, so it counts
 // for less. But no vote is over 1, or one long stray would outvote several true edges. The vote
 // halves at the edge's usual miss, so a point that two families both roughly aim at gets little.
 pub fn Edge.vote(self, point: Point) -> F64 {
   if not @aims_at(point) { return 0.0 }
-  usual_miss = out_of_true + @blur()
-  tolerance / (tolerance + @blur()) / (1.0 + (@miss(point) / usual_miss).powi(2))
+  usual_miss = out_of_true + @blur
+  usual_squared = usual_miss * usual_miss * @run_to(point).length_squared()
+  off_line = @line.dot(point)
+  tolerance * usual_squared / ((tolerance + @blur) * (usual_squared + off_line * off_line))
 }
 
 pub fn consensus(point: Point, edges: [Edge]) -> F64 { edges.sum(each => each.vote(point)) }
@@ -65,7 +77,7 @@ pub fn consensus(point: Point, edges: [Edge]) -> F64 { edges.sum(each => each.vo
 // The allowance grows with distance, since the edge's own direction is off, and more so if it's
 // short.
 fn Edge.is_in_line_with(self, other: Edge) -> Bool {
-  drift = max(tolerance / 2.0, 3.0 * @blur())
+  drift = max(tolerance / 2.0, 3.0 * @blur)
   allowance = 8.0 * end_noise + (other.middle - @middle).length() * drift
   @line.dot(Vec3.of(other.middle, 1.0)).abs() <= allowance
 }
