@@ -4,7 +4,7 @@ import json { Json }
 import vectors { Vec2, Vec3, vec2, vec3 }
 import extra/space { Mat3 }
 import ./photo { Frame }
-import ./transform { Matrix, Row }
+import ./transform { Matrix, Row, Transform }
 
 part proofs/crop
 
@@ -39,8 +39,37 @@ pub spec fn Crop.is_inside(self, to_original: Matrix, frame: Frame) -> Bool {
     }
 }
 
+// The point (x / scale, y / scale).
+pub spec data Place { x: Int, y: Int, scale: Int }
+
+pub spec fn Place.is_in(self, frame: Frame) -> Bool {
+  @scale > 0 and 0 <= @x <= @scale * frame.width and 0 <= @y <= @scale * frame.height
+}
+
+// Whether the matrix takes this place to the point (x / scale, y / scale).
+pub spec fn Place.lands_on(self, matrix: Matrix, x: Int, y: Int, scale: Int) -> Bool {
+  w = product(matrix[2], @x, @y, @scale)
+  w > 0
+    and product(matrix[0], @x, @y, @scale) * scale == x * w
+    and product(matrix[1], @x, @y, @scale) * scale == y * w
+}
+
+// The same rule for a user who warps with the other matrix: the photo lands on all of the crop.
+pub spec fn Crop.is_filled(self, to_corrected: Matrix, frame: Frame) -> Bool {
+  every x: Int, y: Int, scale: Int {
+    if @contains(x, y, scale) {
+      any source: Place {
+        source.is_in(frame) and source.lands_on(to_corrected, x, y, scale)
+      }
+    }
+  }
+}
+
 pub fn whole(frame: Frame) -> Crop {
   claim result.is_inside(transform.unchanged.to_original, frame)
+  claim result.is_filled(transform.unchanged.to_corrected, frame) by {
+    identity_fills(result, frame)
+  }
 
   Crop { left: 0, top: 0, right: frame.width, bottom: frame.height }
 }
@@ -118,41 +147,79 @@ fn rounded_inward(center: Vec2<F64>, half_size: Vec2<F64>) -> Crop? {
   }
 }
 
-fn exact_product(row: Row, x: Pixel, y: Pixel) -> i128 {
-  i128(row[0].units) * x + i128(row[1].units) * y + row[2].units
+// A matrix that takes the corrected picture to the original, times any positive number.
+type ExactRow = [i128; 3]
+type Exact = [ExactRow; 3]
+
+fn exact_row(row: Row) -> ExactRow { [row[0].units, row[1].units, row[2].units] }
+
+fn exact(matrix: Matrix) -> Exact {
+  [exact_row(matrix[0]), exact_row(matrix[1]), exact_row(matrix[2])]
 }
 
-fn is_corner_inside(to_original: Matrix, frame: Frame, x: Pixel, y: Pixel) -> Bool {
-  w = exact_product(to_original[2], x, y)
+fn columns_crossed(matrix: Exact, i: vectors.Axis, j: vectors.Axis) -> ExactRow {
+  [
+    matrix[1][i] * matrix[2][j] - matrix[2][i] * matrix[1][j],
+    matrix[2][i] * matrix[0][j] - matrix[0][i] * matrix[2][j],
+    matrix[0][i] * matrix[1][j] - matrix[1][i] * matrix[0][j],
+  ]
+}
+
+// The inverse times the determinant, if that's positive. Rounding has set it a little apart from
+// the printed inverse. A straightening's terms stay under a third of what an i128 holds.
+fn exact_inverse(matrix: Matrix) -> Exact? {
+  claim if result is some(inverse) { undoes(inverse, matrix) }
+
+  m = exact(matrix)
+  inverse = [columns_crossed(m, 1, 2), columns_crossed(m, 2, 0), columns_crossed(m, 0, 1)]
+  determinant = m[2][0] * inverse[0][2] + m[2][1] * inverse[1][2] + m[2][2] * inverse[2][2]
+  if determinant > 0 { inverse } else { none }
+}
+
+fn exact_product(row: ExactRow, x: Pixel, y: Pixel) -> i128 { row[0] * x + row[1] * y + row[2] }
+
+fn is_corner_inside(back: Exact, frame: Frame, x: Pixel, y: Pixel) -> Bool {
+  w = exact_product(back[2], x, y)
   w > 0
-    and 0 <= exact_product(to_original[0], x, y) <= w * frame.width
-    and 0 <= exact_product(to_original[1], x, y) <= w * frame.height
+    and 0 <= exact_product(back[0], x, y) <= w * frame.width
+    and 0 <= exact_product(back[1], x, y) <= w * frame.height
 }
 
-fn Crop.fits(self, to_original: Matrix, frame: Frame) -> Bool {
-  claim if result { @is_inside(to_original, frame) } by {
-    corners_suffice(self, to_original, frame)
+fn Crop.has_corners_inside(self, back: Exact, frame: Frame) -> Bool {
+  claim if result { @comes_from_inside(back, frame) } by { corners_suffice(self, back, frame) }
+
+  is_corner_inside(back, frame, @left, @top)
+    and is_corner_inside(back, frame, @right, @top)
+    and is_corner_inside(back, frame, @left, @bottom)
+    and is_corner_inside(back, frame, @right, @bottom)
+}
+
+fn Crop.fits(self, warp: Transform, frame: Frame) -> Bool {
+  claim if result {
+    @is_inside(warp.to_original, frame) and @is_filled(warp.to_corrected, frame)
   }
 
-  @left < @right <= frame.width
-    and @top < @bottom <= frame.height
-    and is_corner_inside(to_original, frame, @left, @top)
-    and is_corner_inside(to_original, frame, @right, @top)
-    and is_corner_inside(to_original, frame, @left, @bottom)
-    and is_corner_inside(to_original, frame, @right, @bottom)
+  if not (@left < @right <= frame.width and @top < @bottom <= frame.height) { return false }
+  inverse = exact_inverse(warp.to_corrected) else return false
+  if not @has_corners_inside(inverse, frame) { return false }
+  proof inverse_fills(self, inverse, warp.to_corrected, frame)
+
+  @has_corners_inside(exact(warp.to_original), frame)
 }
 
 // Returns none if rounding leaves nothing, which takes a picture just a few pixels across.
-pub fn largest(to_original: Matrix, frame: Frame) -> Crop? {
-  claim if result is some(found) { found.is_inside(to_original, frame) }
+pub fn largest(warp: Transform, frame: Frame) -> Crop? {
+  claim if result is some(found) {
+    found.is_inside(warp.to_original, frame) and found.is_filled(warp.to_corrected, frame)
+  }
 
-  best = try optimum(limits(to_original, frame))
+  best = try optimum(limits(warp.to_original, frame))
   half_size = diagonal_direction(frame).scale(best.z)
 
   // A side that's within rounding error of a whole pixel keeps it, if the exact check agrees.
   for allowance in [rounding_px, -0.5] {
     crop = rounded_inward(best.xy(), half_size + vec2(allowance, allowance)) else continue
-    if crop.fits(to_original, frame) { return crop }
+    if crop.fits(warp, frame) { return crop }
   }
 
   none

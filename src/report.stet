@@ -89,8 +89,9 @@ pub fn estimate(photo: Photo, thresholds: Thresholds = Thresholds {}) -> Report 
     }
   }
 
-  // The crop shows nothing from outside the corrected picture.
+  // The crop shows nothing from outside the corrected picture, whichever matrix is used.
   claim result.crop.is_inside(result.transform.to_original, photo.frame)
+  claim result.crop.is_filled(result.transform.to_corrected, photo.frame)
 
   // Either enough verticals agree, or the photo is left exactly as it was.
   claim match result.verdict.value {
@@ -111,8 +112,7 @@ pub fn estimate(photo: Photo, thresholds: Thresholds = Thresholds {}) -> Report 
 
   attitude = Attitude.from_vertical(camera_lens.direction(points[index].point))
   straightening = transform.straightening(attitude, camera_lens, frame)
-  inside =
-    crop.largest(straightening.to_original, frame) else return for_review(photo, supports, :no_crop)
+  inside = crop.largest(straightening, frame) else return for_review(photo, supports, :no_crop)
   verdict = Verdict.straightened(Estimate {
     tilt_degrees: rounded(attitude.tilt.to_degrees(), 2),
     roll_degrees: rounded(attitude.roll.to_degrees(), 2),

@@ -29,12 +29,24 @@ proof fn least_at_a_corner(
   prove a * x >= a * corner_x * scale and b * y >= b * corner_y * scale
 }
 
-spec fn is_between(row: Row, w: Row, side: Int, x: Int, y: Int, scale: Int) -> Bool {
-  product(w, x, y, scale) > 0 and 0 <= product(row, x, y, scale) <= product(w, x, y, scale) * side
+spec fn dot(row: ExactRow, x: Int, y: Int, scale: Int) -> Int {
+  row[0] * x + row[1] * y + row[2] * scale
+}
+
+spec fn is_between(row: ExactRow, w: ExactRow, side: Int, x: Int, y: Int, scale: Int) -> Bool {
+  dot(w, x, y, scale) > 0 and 0 <= dot(row, x, y, scale) <= dot(w, x, y, scale) * side
 }
 
 // This covers one coordinate of the original, which has to be from 0 to `side`.
-proof fn stays_between(crop: Crop, row: Row, w: Row, side: Int, x: Int, y: Int, scale: Int) {
+proof fn stays_between(
+  crop: Crop,
+  row: ExactRow,
+  w: ExactRow,
+  side: Int,
+  x: Int,
+  y: Int,
+  scale: Int,
+) {
   require crop.contains(x, y, scale)
   require is_between(row, w, side, crop.left, crop.top, 1)
   require is_between(row, w, side, crop.right, crop.top, 1)
@@ -42,26 +54,100 @@ proof fn stays_between(crop: Crop, row: Row, w: Row, side: Int, x: Int, y: Int, 
   require is_between(row, w, side, crop.right, crop.bottom, 1)
   claim is_between(row, w, side, x, y, scale)
 
-  least_at_a_corner(crop, w[0].units, w[1].units, w[2].units, 1, x, y, scale)
-  least_at_a_corner(crop, row[0].units, row[1].units, row[2].units, 0, x, y, scale)
-  a = w[0].units * side - row[0].units
-  b = w[1].units * side - row[1].units
-  c = w[2].units * side - row[2].units
+  least_at_a_corner(crop, w[0], w[1], w[2], 1, x, y, scale)
+  least_at_a_corner(crop, row[0], row[1], row[2], 0, x, y, scale)
+  a = w[0] * side - row[0]
+  b = w[1] * side - row[1]
+  c = w[2] * side - row[2]
   least_at_a_corner(crop, a, b, c, 0, x, y, scale)
 }
 
-proof fn corners_suffice(crop: Crop, to_original: Matrix, frame: Frame) {
-  require crop.left < crop.right <= frame.width, crop.top < crop.bottom <= frame.height
-  require is_covered(to_original, frame, crop.left, crop.top, 1)
-  require is_covered(to_original, frame, crop.right, crop.top, 1)
-  require is_covered(to_original, frame, crop.left, crop.bottom, 1)
-  require is_covered(to_original, frame, crop.right, crop.bottom, 1)
-  claim crop.is_inside(to_original, frame)
+spec fn source(back: Exact, x: Int, y: Int, scale: Int) -> Place {
+  Place {
+    x: dot(back[0], x, y, scale),
+    y: dot(back[1], x, y, scale),
+    scale: dot(back[2], x, y, scale),
+  }
+}
+
+spec fn Crop.comes_from_inside(self, back: Exact, frame: Frame) -> Bool {
+  every x: Int, y: Int, scale: Int {
+    if @contains(x, y, scale) { source(back, x, y, scale).is_in(frame) }
+  }
+}
+
+proof fn corners_suffice(crop: Crop, back: Exact, frame: Frame) {
+  require source(back, crop.left, crop.top, 1).is_in(frame)
+  require source(back, crop.right, crop.top, 1).is_in(frame)
+  require source(back, crop.left, crop.bottom, 1).is_in(frame)
+  require source(back, crop.right, crop.bottom, 1).is_in(frame)
+  claim crop.comes_from_inside(back, frame)
 
   prove every x: Int, y: Int, scale: Int {
-    if crop.contains(x, y, scale) { is_covered(to_original, frame, x, y, scale) }
+    if crop.contains(x, y, scale) { source(back, x, y, scale).is_in(frame) }
   } by {
-    stays_between(crop, to_original[0], to_original[2], frame.width, x, y, scale)
-    stays_between(crop, to_original[1], to_original[2], frame.height, x, y, scale)
+    stays_between(crop, back[0], back[2], frame.width, x, y, scale)
+    stays_between(crop, back[1], back[2], frame.height, x, y, scale)
   }
+}
+
+spec fn times_column(row: Row, inverse: Exact, column: vectors.Axis) -> Int {
+  product(row, inverse[0][column], inverse[1][column], inverse[2][column])
+}
+
+// Their product is the identity times a positive number.
+spec fn undoes(inverse: Exact, matrix: Matrix) -> Bool {
+  factor = times_column(matrix[2], inverse, 2)
+  factor > 0
+    and times_column(matrix[0], inverse, 0) == factor
+    and times_column(matrix[1], inverse, 1) == factor
+    and times_column(matrix[0], inverse, 1) == 0
+    and times_column(matrix[0], inverse, 2) == 0
+    and times_column(matrix[1], inverse, 0) == 0
+    and times_column(matrix[1], inverse, 2) == 0
+    and times_column(matrix[2], inverse, 0) == 0
+    and times_column(matrix[2], inverse, 1) == 0
+}
+
+proof fn regroups(row: Row, inverse: Exact, x: Int, y: Int, scale: Int) {
+  spec place = source(inverse, x, y, scale)
+  claim product(row, place.x, place.y, place.scale)
+    == times_column(row, inverse, 0) * x
+      + times_column(row, inverse, 1) * y
+      + times_column(row, inverse, 2) * scale
+}
+
+proof fn lands_back(inverse: Exact, matrix: Matrix, x: Int, y: Int, scale: Int) {
+  require undoes(inverse, matrix), scale > 0
+  claim source(inverse, x, y, scale).lands_on(matrix, x, y, scale)
+
+  regroups(matrix[0], inverse, x, y, scale)
+  regroups(matrix[1], inverse, x, y, scale)
+  regroups(matrix[2], inverse, x, y, scale)
+}
+
+proof fn is_a_source(place: Place, matrix: Matrix, frame: Frame, x: Int, y: Int, scale: Int) {
+  require place.is_in(frame), place.lands_on(matrix, x, y, scale)
+  claim any each: Place { each.is_in(frame) and each.lands_on(matrix, x, y, scale) }
+}
+
+proof fn inverse_fills(crop: Crop, inverse: Exact, matrix: Matrix, frame: Frame) {
+  require undoes(inverse, matrix), crop.comes_from_inside(inverse, frame)
+  claim crop.is_filled(matrix, frame)
+
+  prove every x: Int, y: Int, scale: Int {
+    if crop.contains(x, y, scale) {
+      any each: Place { each.is_in(frame) and each.lands_on(matrix, x, y, scale) }
+    }
+  } by {
+    lands_back(inverse, matrix, x, y, scale)
+    is_a_source(source(inverse, x, y, scale), matrix, frame, x, y, scale)
+  }
+}
+
+proof fn identity_fills(crop: Crop, frame: Frame) {
+  require crop.right <= frame.width, crop.bottom <= frame.height
+  claim crop.is_filled(transform.unchanged.to_corrected, frame)
+
+  inverse_fills(crop, [[1, 0, 0], [0, 1, 0], [0, 0, 1]], transform.unchanged.to_corrected, frame)
 }
