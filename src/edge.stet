@@ -82,10 +82,28 @@ fn Edge.is_in_line_with(self, other: Edge) -> Bool {
   @line.dot(Vec3.of(other.middle, 1.0)).abs() <= allowance
 }
 
+// None of the edges is in line with an earlier one.
+pub spec fn are_separate(edges: [Edge]) -> Bool {
+  every j in 0..edges.size {
+    every i in 0..j { not edges[i].is_in_line_with(edges[j]) }
+  }
+}
+
+pub spec fn is_among(edge: Edge, edges: [Edge]) -> Bool {
+  any each in edges { identical(each, edge) }
+}
+
 // Keeps the first edge on each line, of edges that aim at one point. A detector often finds one
 // door frame in many pieces, and those are only one witness.
 pub fn separate_lines(edges: [Edge]) -> List<Edge> {
   claim result.size <= edges.size
+  claim are_separate(result)
+  claim every line in result { is_among(line, edges) }
+
+  // No line is lost.
+  claim every edge in edges {
+    is_among(edge, result) or result.any(line => line.is_in_line_with(edge))
+  }
 
   var lines = List<Edge>()
   for edge in edges {

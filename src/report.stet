@@ -4,6 +4,7 @@ import json { Json }
 import ./crop { Crop }
 import ./edge { Point }
 import ./focal
+import ./lens { Lens }
 import ./photo { Frame, Photo }
 import ./transform { Attitude, Transform }
 import ./vanishing
@@ -60,6 +61,21 @@ spec fn Report.changes_nothing(self, frame: Frame) -> Bool {
     and @crop == Crop { left: 0, top: 0, right: frame.width, bottom: frame.height }
 }
 
+// The matrices, the angles and the focal length all come from this point and this lens.
+spec fn Report.straightens(
+  self,
+  found: Estimate,
+  point: Point,
+  camera_lens: Lens,
+  frame: Frame,
+) -> Bool {
+  attitude = Attitude.from_vertical(camera_lens.direction(point))
+  @transform == transform.straightening(attitude, camera_lens, frame)
+    and identical(found.tilt_degrees, rounded(attitude.tilt.to_degrees(), 2))
+    and identical(found.roll_degrees, rounded(attitude.roll.to_degrees(), 2))
+    and identical(found.focal_px, rounded(camera_lens.focal * frame.radius(), 1))
+}
+
 // Adding 0 turns a negative zero into a plain one.
 fn rounded(value: F64, places: Int) -> F64 { value.round_to(places) + 0.0 }
 
@@ -93,10 +109,31 @@ pub fn estimate(photo: Photo, thresholds: Thresholds = Thresholds {}) -> Report 
   claim result.crop.is_inside(result.transform.to_original, photo.frame)
   claim result.crop.is_filled(result.transform.to_corrected, photo.frame)
 
-  // Either enough verticals agree, or the photo is left exactly as it was.
+  // The report has each point rounded. This is where they are exactly.
+  spec exact = vanishing.find(photo, thresholds.min_length_px(photo.frame))
+  spec used_lens = focal.lens_for(photo, exact.map(each => each.point)).0
+
+  // Every listed segment aims at the point that it's listed under.
+  claim result.vanishing_points.size == exact.size
+  claim every i, each in result.vanishing_points {
+    identical(each.point, in_pixels(exact[i].point, photo.frame))
+      and vanishing.all_aim_at(exact[i].point, photo, each.segments)
+  }
+
+  // Either enough separate lines agree on the vertical, and it's their point that is made upright,
+  // or the photo is left exactly as it was.
   claim match result.verdict.value {
-    :straightened(found) => found.vertical < result.vanishing_points.size
-      and result.vanishing_points[found.vertical].segments.size >= thresholds.min_verticals
+    :straightened(found) => {
+      found.vertical < result.vanishing_points.size
+        and result.vanishing_points[found.vertical].segments.size >= thresholds.min_verticals
+        and exact[found.vertical].lines.size >= thresholds.min_verticals
+        and vanishing.are_witnesses(
+          exact[found.vertical].lines,
+          photo,
+          result.vanishing_points[found.vertical].segments,
+        )
+        and result.straightens(found, exact[found.vertical].point, used_lens, photo.frame)
+    }
     :review(_) => result.changes_nothing(photo.frame)
   }
 

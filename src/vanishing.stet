@@ -38,9 +38,12 @@ fn strongest_point(edges: [Edge], edit rng: random.Rng) -> Point? {
   edge.fit(try best, edges)
 }
 
-fn edge_at(photo: Photo, index: Size) -> Edge { Edge(photo.segments[index], photo.frame) }
+pub fn edge_at(photo: Photo, index: Size) -> Edge { Edge(photo.segments[index], photo.frame) }
 
 fn longest_first(photo: Photo, indexes: [Size]) -> List<Edge> {
+  claim result.size == indexes.size
+  claim every each in result { is_listed(each, photo, indexes) }
+
   indexes.map(index => edge_at(photo, index)).sorted_by(each => -each.length)
 }
 
@@ -60,6 +63,25 @@ pub spec fn is_long(photo: Photo, index: Int, min_length_px: F64) -> Bool {
   0 <= index < photo.segments.size and photo.segments[index].length() >= min_length_px
 }
 
+pub spec fn is_listed(line: Edge, photo: Photo, indexes: [Size]) -> Bool {
+  any index in indexes {
+    index < photo.segments.size and identical(edge_at(photo, index), line)
+  }
+}
+
+pub spec fn all_aim_at(point: Point, photo: Photo, indexes: [Size]) -> Bool {
+  every index in indexes {
+    index < photo.segments.size and edge_at(photo, index).aims_at(point)
+  }
+}
+
+// The edges are some of the listed segments, and no two are on one line.
+pub spec fn are_witnesses(lines: [Edge], photo: Photo, indexes: [Size]) -> Bool {
+  lines.size <= indexes.size
+    and edge.are_separate(lines)
+    and every line in lines { is_listed(line, photo, indexes) }
+}
+
 fn long_segments(photo: Photo, min_length_px: F64) -> List<Size> {
   claim is_rising(result)
   claim every index in result { is_long(photo, index, min_length_px) }
@@ -75,6 +97,7 @@ fn long_segments(photo: Photo, min_length_px: F64) -> List<Size> {
 fn take_supporters(edit pool: List<Size>, photo: Photo, point: Point) -> List<Size> {
   proved require is_rising(pool)
 
+  claim all_aim_at(point, photo, result)
   claim is_rising(result) and is_rising(pool)
   claim every index in result { (old pool).has(index) }
   claim every index in pool { (old pool).has(index) and not result.has(index) }
@@ -104,7 +127,9 @@ pub fn find(photo: Photo, min_length_px: F64) -> List<VanishingPoint> {
     every index in each.segments { is_long(photo, index, min_length_px) }
   }
 
-  claim every each in result { each.lines.size <= each.segments.size }
+  // A point's segments aim at it, and its lines are separate ones among them.
+  claim every each in result { all_aim_at(each.point, photo, each.segments) }
+  claim every each in result { are_witnesses(each.lines, photo, each.segments) }
 
   var pool = long_segments(photo, min_length_px)
 
