@@ -1,7 +1,7 @@
-import vectors { vec2 }
+import vectors { Vec2, vec2 }
 import ./photo { Segment }
-import ./rooms { Room }
-import ./scene { Camera, Scene, across, ahead, climbing, plumb }
+import ./rooms { Kind, Room }
+import ./scene { Camera, Scene, across, ahead, climbing, plumb, warp }
 
 type Pan = Int where -45 <= it <= 45
 type Tilt = Int where -18 <= it <= 18
@@ -95,4 +95,65 @@ test "degenerate segments still get a report with finite numbers" (
   photo = Photo { id: "grid", frame, focal_px: none, segments }
   printed = json.encode(estimate(photo, Thresholds { min_length: 0.1, min_verticals: 3 }))
   expect not printed.contains("NaN") and not printed.contains("Infinity")
+}
+
+// The claims share their geometry with the code. These measure a report afresh, in pixels.
+fn run_of(segment: Segment) -> Vec2<F64> { segment.to - segment.from }
+
+fn degrees_off(segment: Segment, point: [F64; 3]) -> F64 {
+  way = vec2(point[0], point[1]) - (segment.from + segment.to).scale(0.5 * point[2])
+
+  // The point is printed to a tenth of a pixel, or to six places if it's a direction.
+  rounding = if point[2] == 0.0 { 1e-5 } else { 0.1 / way.length() }
+  (run_of(segment).cross(way).abs().atan2(run_of(segment).dot(way).abs()) - rounding).to_degrees()
+}
+
+test "a report's segments are long enough, and aim at its points as they're printed" (
+  kind: Kind,
+  seed: u32,
+) {
+  photo = rooms.draw(kind, seed).photo
+  diagonal = F64(photo.frame.width).hypot(F64(photo.frame.height))
+  for support in estimate(photo, Thresholds { min_length: 3.0 }).vanishing_points {
+    for index in support.segments {
+      expect run_of(photo.segments[index]).length() >= 0.03 * diagonal
+      expect degrees_off(photo.segments[index], support.point) <= 1.5
+    }
+  }
+}
+
+test "whatever aims at the printed vertical stands straight, all over the crop" (
+  kind: Kind,
+  seed: u32,
+) {
+  report = estimate(rooms.draw(kind, seed).photo)
+  :straightened(found) = report.verdict.value else return
+  point = report.vanishing_points[found.vertical].point
+  for x in [report.crop.left, report.crop.right] {
+    for y in [report.crop.top, report.crop.bottom] {
+      pixel = warp(report.transform.to_original, vec2(F64(x), F64(y)))
+      way = (vec2(point[0], point[1]) - pixel.scale(point[2])).normalize_or_zero()
+      moved = warp(report.transform.to_corrected, pixel + way.scale(100.0))
+      expect moved.x.is_near(F64(x), 0.01) and (moved.y - F64(y)).abs() > 30.0
+    }
+  }
+}
+
+type Posts = Int where 2 <= it <= 6
+type Pieces = Int where 1 <= it <= 12
+type PieceLength = Int where 101 <= it <= 190
+
+test "pieces never make up for a missing vertical" (
+  posts: Posts,
+  pieces: Pieces,
+  piece_px: PieceLength,
+  tilt: Roll,
+  seed: u32,
+) {
+  var room = Scene(Camera { tilt: F64(tilt) }, seed, noise_px: 1.0)
+  for post in 1..=posts {
+    room = room.broken_edge(plumb, vec2(F64(post) * 550.0, 100.0), pieces, F64(piece_px))
+  }
+
+  expect estimate(room.photo(), Thresholds { min_verticals: posts + 1 }).verdict.value is :review(_)
 }
