@@ -23,15 +23,27 @@ Options is cli.Cli { file as "FILE", min_length as "--min-length PERCENT" }
 // This takes the place of a report, so that one bad line doesn't hold up the batch.
 data InvalidLine is Json { id: Text?, status: Text = "invalid", line: Int, problem: Text }
 
+// A photo's answer depends on its line and the options alone, since this can use no clock, no file
+// and no randomness, and keeps nothing from one call to the next.
+fn report_on(line: [u8], thresholds: Thresholds) -> Text uses nothing {
+  json.encode(report.estimate(Photo.parse(line), thresholds))
+}
+
 // Returns false if the line isn't a photo.
 fn answer(line: [u8], line_number: Int, thresholds: Thresholds) -> Bool {
-  parsed = Photo.parse(line) catch e {
+  // Every line gets one answer, and a photo's is the report on that line.
+  claim Console.print.calls.size == 1
+  claim if result {
+    last report_on(line, thresholds) returned text and Console.print(text) called
+  }
+
+  text = report_on(line, thresholds) catch e {
     Console.print(json.encode(InvalidLine { id: e.id, line: line_number, problem: e.problem }))
     Log.line("upright: line {line_number}: {system.unquoted_line(e.problem)}")
     return false
   }
 
-  Console.print(json.encode(report.estimate(parsed, thresholds)))
+  Console.print(text)
   true
 }
 

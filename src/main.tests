@@ -1,5 +1,6 @@
 // These tests run the real main on a simulated machine.
 import server/scenarios { CommandResult, run_command }
+import ./rooms { Kind }
 
 const examples: Str = embed "../examples/photos.jsonl"
 
@@ -39,6 +40,41 @@ test "a bad line is reported in its place, and doesn't affect the others" with s
       stdout: "{stairs_report}\n{invalid}\n{stairs_report}\n",
       stderr: "upright: line 3: \"width\": is needed\n",
     }
+  })
+}
+
+fn line_of(room: Photo) -> Text {
+  segments = room.segments.map(each => [each.from.x, each.from.y, each.to.x, each.to.y])
+  focal = if room.focal_px is some(focal_px) { `"focal_px":` + "{focal_px}," } else { "" }
+  size = `"width":` + "{room.frame.width}," + `"height":` + "{room.frame.height},"
+  `{"id":"same",` + size + focal + `"segments":` + json.encode(segments) + "}"
+}
+
+type Entry = room(Kind, u8) | blank | nonsense
+type Batch = List<Entry> where it.size <= 6
+
+test "each photo gets the answer that it would get alone, whatever else is in the batch" (
+  batch: Batch,
+) with scenarios {
+  set_time_limit(120s)
+  lines = batch.map(entry => match entry {
+    :room(kind, seed) => line_of(rooms.draw(kind, seed).photo)
+    :blank => " "
+    :nonsense => "nonsense"
+  })
+
+  with_tool(() => {
+    // Blank lines keep each one's number, which an invalid line's answer has.
+    var alone = ""
+    for index, line in lines {
+      alone.add(run_command("", input: "\n".repeat(index) + line).stdout)
+    }
+
+    together = run_command("", input: lines.join("\n"))
+    expect together.stdout == alone
+    expect alone.count("\n") == batch.count(entry => entry != :blank)
+    expect alone.count(`"invalid"`) == batch.count(entry => entry == :nonsense)
+    expect together.exit_code == if batch.has(:nonsense) { 1 } else { 0 }
   })
 }
 

@@ -92,9 +92,12 @@ test "degenerate segments still get a report with finite numbers" (
     to: vec2(F64(each[2]), F64(each[3])).times(cell),
   })
 
-  photo = Photo { id: "grid", frame, focal_px: none, segments }
-  printed = json.encode(estimate(photo, Thresholds { min_length: 0.1, min_verticals: 3 }))
-  expect not printed.contains("NaN") and not printed.contains("Infinity")
+  lenses: List<F64?> = [none, 0.1 * frame.diagonal(), 100.0 * frame.diagonal()]
+  for focal_px in lenses {
+    photo = Photo { id: "grid", frame, focal_px, segments }
+    printed = json.encode(estimate(photo, Thresholds { min_length: 0.1, min_verticals: 3 }))
+    expect not printed.contains("NaN") and not printed.contains("Infinity")
+  }
 }
 
 // The claims share their geometry with the code. These measure a report afresh, in pixels.
