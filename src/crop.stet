@@ -67,9 +67,7 @@ pub spec fn Crop.is_filled(self, to_corrected: Matrix, frame: Frame) -> Bool {
 
 pub fn whole(frame: Frame) -> Crop {
   claim result.is_inside(transform.unchanged.to_original, frame)
-  claim result.is_filled(transform.unchanged.to_corrected, frame) by {
-    identity_fills(result, frame)
-  }
+  claim result.is_filled(transform.unchanged.to_corrected, frame)
 
   Crop { left: 0, top: 0, right: frame.width, bottom: frame.height }
 }

@@ -121,16 +121,15 @@ proof fn lands_back(inverse: Exact, matrix: Matrix, x: Int, y: Int, scale: Int) 
   require undoes(inverse, matrix), scale > 0
   claim source(inverse, x, y, scale).lands_on(matrix, x, y, scale)
 
+  // The top row gives x times the factor.
   regroups(matrix[0], inverse, x, y, scale)
+
+  // The middle row gives y times it, and the last gives the scale times it.
   regroups(matrix[1], inverse, x, y, scale)
   regroups(matrix[2], inverse, x, y, scale)
 }
 
-proof fn is_a_source(place: Place, matrix: Matrix, frame: Frame, x: Int, y: Int, scale: Int) {
-  require place.is_in(frame), place.lands_on(matrix, x, y, scale)
-  claim any each: Place { each.is_in(frame) and each.lands_on(matrix, x, y, scale) }
-}
-
+// The exact inverse names the place in the photo that lands on each point of the crop.
 proof fn inverse_fills(crop: Crop, inverse: Exact, matrix: Matrix, frame: Frame) {
   require undoes(inverse, matrix), crop.comes_from_inside(inverse, frame)
   claim crop.is_filled(matrix, frame)
@@ -141,13 +140,5 @@ proof fn inverse_fills(crop: Crop, inverse: Exact, matrix: Matrix, frame: Frame)
     }
   } by {
     lands_back(inverse, matrix, x, y, scale)
-    is_a_source(source(inverse, x, y, scale), matrix, frame, x, y, scale)
   }
-}
-
-proof fn identity_fills(crop: Crop, frame: Frame) {
-  require crop.right <= frame.width, crop.bottom <= frame.height
-  claim crop.is_filled(transform.unchanged.to_corrected, frame)
-
-  inverse_fills(crop, [[1, 0, 0], [0, 1, 0], [0, 0, 1]], transform.unchanged.to_corrected, frame)
 }
