@@ -11,6 +11,9 @@
   of the room confirms the vertical, and otherwise at 15°, or at 6° of roll. A ceiling of about 55° or
   more can still pass in such a photo, mostly without `focal_px`, which breaks rule 5. Lower limits,
   or always asking for a corner, would send more good photos for review.
+- How many more reviews is it worth to avoid a slight lean? A few bunched verticals, with a rail or two
+  strays that happen to agree, can still leave the walls off by 2° to 6°, which also breaks rule 5.
+  Asking for a wider win over the next best fit stopped a third of those, for 2 more reviews in 100.
 
 ## Rules that must always hold
 1. No segment supports two vanishing points.
@@ -32,7 +35,7 @@
 - The pieces of one straight edge count as one vertical, and so do short edges that could be.
 - The verticals have to span a tenth of the diagonal, and leaving one out may move the answer by 1°.
 - A vertical is ambiguous if a point 1.5° to 8° from it fits the nearby lines about as well.
-- A vertical that no corner confirms has to lean 10° less than any rival, and the rival over 15°.
-  Edges that are too few to be listed as a vanishing point can still be a rival.
+- A vertical that no corner confirms has to lean 10° less than any rival, and have none that leans
+  under 15°. Edges that are too few to be listed as a vanishing point can still be a rival.
 - A direction that leans over 35° isn't counted as vertical at all.
 - With no `focal_px` and no corner to estimate it from, it's taken as half the diagonal.

@@ -45,8 +45,8 @@ A photo for review has identity matrices, the whole picture as its crop, and a `
 | `too_few_verticals` | Too few agree, or no more than clutter could explain. |
 | `verticals_too_close` | They're bunched in a narrow strip. |
 | `rests_on_one_line` | Leaving out one of them changes the answer. |
-| `ambiguous_vertical` | Another direction could as well be the vertical. |
-| `leans_too_far` | It's a deliberate angle, or a steep ceiling. |
+| `ambiguous_vertical` | Another direction could as well be the vertical, even one with too few edges to be listed. |
+| `leans_too_far` | It's a deliberate angle, a steep ceiling or rafters. |
 | `no_crop` | The picture is too small to crop. |
 
 An invalid line has just its `line` number, the `problem`, and its `id` if that could be read.
@@ -54,14 +54,34 @@ An invalid line has just its `line` number, the `problem`, and its `id` if that 
 ## What's proved and what's tested
 These are proved of every report that's made:
 - No segment supports two vanishing points or is listed twice, and one under the least length
-  supports none.
-- The crop has whole-pixel corners, isn't empty and is on the canvas, and `to_original` takes every
-  point of it to a point inside the photo. A straightened photo's four crop corners are checked on
-  every call, in exact arithmetic on the matrix's printed digits. The proof shows that this is enough.
-- A straightened photo's vertical lists at least `--min-verticals` segments. Any other photo is sent
-  for review, with identity matrices and nothing cropped.
+  supports none. Each listed segment aims at its point, before that's rounded for printing.
+- The crop has whole-pixel corners, isn't empty and is on the canvas. `to_original` takes every point
+  of it to a point inside the photo, and `to_corrected` brings some point of the photo to every point
+  of it. A straightened photo's four crop corners are checked on every call, against both matrices,
+  in exact arithmetic on their printed digits. The proof shows that this is enough.
+- A straightened photo's vertical lists at least `--min-verticals` segments that lie on separate
+  lines, and its matrices, tilt and roll are worked out from that point. Any other photo is sent for
+  review, with identity matrices and nothing cropped.
+- Answering a line of input prints exactly once. A photo's report depends only on its line and the
+  options.
 
-The rest is only tested, mostly on simulated rooms and never on real photos: measuring lengths, that
-the listed segments aim at their point, that a good photo gets straightened, the choice of the
-vertical, the tilt and roll (to half a degree), the focal length, that the two matrices undo each
-other, that the crop is the largest, reading and printing JSON, and that odd input causes no crash.
+Those proofs use the program's own geometry, so these are only tested, against separate geometry:
+measuring a length, what counts as aiming at a point or as one line, and that the matrices stand
+that point upright. So are the tilt and roll (to half a degree), the focal length, that the two
+matrices undo each other (to a thousandth of a pixel or so, and 0.2 at the largest size), that the
+crop is the largest, reading and printing JSON, that each line is answered in order, and that odd
+input causes no crash.
+
+Nothing proves that a good photo gets straightened, or that the chosen vertical is the walls', and
+sometimes it isn't. Both are measured on simulated rooms, and never on real photos. test/survey.stet
+holds the rates down. These are from other seeds than it uses, with half of the photos giving
+`focal_px`. Up to 30 strays are in every room, and the verticals are often bunched or out of sight.
+
+| Rooms | Verticals | Sent for review | Straightened, but the walls lean by 2° or more |
+|-|-|-|-|
+| Plain | 6 to 25 | 12% | 6 of 10,000 |
+| A stair along a side wall | 6 to 25 | 15% | 3 of 10,000 |
+| 400 more short strays | 25 | 3% | 1 of 1,000 |
+| A slope of 25° to 80° | 0 to 25 | 35% | 46 of 10,000 |
+| Rafters of 70° to 80° from a side wall | 6 to 15 | 35% | 12 of 10,000 |
+| The same rafters | 0 to 4 | 99% | 71 of 10,000 |
