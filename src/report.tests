@@ -40,6 +40,13 @@ test "steep rafters that climb from a side wall don't stand in for faint vertica
   expect is_straight_or_reviewed(rooms.draw(:attic, each(17, 146, 203, 253, 259, 301)))
 }
 
+// The roof's two pitches and its ridge make a corner, which looks more upright than the room's.
+test "a mansard roof doesn't stand in for verticals that are in plain view" {
+  camera = Camera { pan: 25.0, tilt: -12.0 }
+  scene = Scene.room(camera).edges(climbing(72.0), 12).edges(climbing(-18.0), 12)
+  expect is_straight_or_reviewed(Room { camera, photo: scene.photo() })
+}
+
 test "a photo with too few verticals is left unchanged, and sent for review" {
   scene = Scene(Camera { pan: 30.0, tilt: 9.0 }).edges(plumb, each(0..=4))
   report = estimate(scene.edges(across, 20).edges(ahead, 20).edges(climbing(38.0), 20).photo())
