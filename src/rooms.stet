@@ -5,13 +5,15 @@ import vectors { Vec3, vec3 }
 import ./photo { Frame, Photo }
 import ./scene { Camera, Panel, Scene, across, ahead, climbing, plumb }
 
-pub table Kind | fewest_verticals: Int | most_verticals: Int | short_strays: Int {
-  plain        | 6                     | 25                  | 0
-  stairs       | 6                     | 25                  | 0
-  sloped       | 0                     | 25                  | 0
-  attic        | 6                     | 15                  | 0
-  bare_attic   | 0                     | 4                   | 0
-  leafy        | 25                    | 25                  | 400
+// `fewest_level` is the fewest level edges along each wall.
+pub table Kind | fewest_verticals: Int | most_verticals: Int | fewest_level: Int | strays: Int {
+  plain        | 6                     | 25                  | 0                 | 0
+  stairs       | 6                     | 25                  | 0                 | 0
+  sloped       | 0                     | 25                  | 0                 | 0
+  attic        | 6                     | 15                  | 0                 | 0
+  bare_attic   | 0                     | 4                   | 0                 | 0
+  leafy        | 25                    | 25                  | 0                 | 400
+  mansard      | 15                    | 25                  | 15                | 0
 }
 
 pub data Room { camera: Camera, photo: Photo }
@@ -86,10 +88,22 @@ fn with_rafters(take scene: Scene, edit rng: Rng) -> Scene {
   scene.edges_on(Panel { corner, along: rafter.scale(2.5), beside: ahead.scale(5.0) }, rafters)
 }
 
+fn toward_any_wall(edit rng: Rng) -> Vec3<F64> { [ahead, across, -ahead, -across][rng.below(4)] }
+
 // A slope of any pitch, which climbs from any of the four walls.
 fn with_slope(take scene: Scene, edit rng: Rng) -> Scene {
-  toward = [ahead, across, -ahead, -across][rng.below(4)]
+  toward = toward_any_wall(edit rng)
   scene.edges(rising(toward, between(edit rng, 25.0, 80.0)), count(edit rng, 0, 30))
+}
+
+// A roof with a steep pitch, and a shallow one that's about square to it.
+fn with_mansard(take scene: Scene, edit rng: Rng) -> Scene {
+  toward = toward_any_wall(edit rng)
+  steep = between(edit rng, 55.0, 80.0)
+  shallow = between(edit rng, 86.0, 94.0) - steep
+  scene
+    .edges(rising(toward, steep), count(edit rng, 8, 30))
+    .edges(rising(-toward, shallow), count(edit rng, 8, 30))
 }
 
 pub fn draw(kind: Kind, seed: Int) -> Room {
@@ -98,16 +112,17 @@ pub fn draw(kind: Kind, seed: Int) -> Room {
   noise_px = camera.frame.radius() * between(edit rng, 0.0002, 0.0008)
   verticals = count(edit rng, kind.fewest_verticals, kind.most_verticals)
   walls = with_verticals(Scene(camera, rng.below(1 << 32), noise_px), verticals, edit rng)
-    .edges(across, count(edit rng, 0, 30))
-    .edges(ahead, count(edit rng, 0, 30))
+    .edges(across, count(edit rng, kind.fewest_level, 30))
+    .edges(ahead, count(edit rng, kind.fewest_level, 30))
   built = match kind {
     :plain | :leafy => walls
     :stairs => with_stair(walls, edit rng)
     :sloped => with_slope(walls, edit rng)
     :attic | :bare_attic => with_rafters(walls, edit rng)
+    :mansard => with_mansard(walls, edit rng)
   }
 
-  furnished = built.clutter(count(edit rng, 0, 30)).short_strays(kind.short_strays)
+  furnished = built.clutter(count(edit rng, 0, 30)).short_strays(kind.strays)
   focal_px: F64? = if toss(edit rng) { camera.focal_px } else { none }
   Room { camera, photo: Photo { ..furnished.photo(), id: "{kind.name} {seed}", focal_px } }
 }
