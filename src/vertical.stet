@@ -17,7 +17,7 @@ const max_unconfirmed_lean = 15.0
 // Photographers tilt far more than they roll, and rafters from a side wall look just like a roll.
 const max_unconfirmed_roll = 6.0
 
-// An unconfirmed vertical has to lean this many degrees less than any rival.
+// The vertical has to lean this many degrees less than any rival.
 const clear_lead = 10.0
 
 // Directions within this many degrees are two measurements of one, and not rivals.
@@ -46,16 +46,28 @@ fn is_confirmed(direction: Direction, all: [Direction]) -> Bool {
 }
 
 // A direction that would have been believed by itself is always a rival.
-fn rival_lean(chosen: Direction) -> F64 { max(lean(chosen) + clear_lead, max_unconfirmed_lean) }
+fn rival_lean(chosen: Direction, believed_lean: F64 = max_unconfirmed_lean) -> F64 {
+  max(lean(chosen) + clear_lead, believed_lean)
+}
 
-fn is_rival(other: Direction, chosen: Direction) -> Bool {
-  lens.degrees_between(other, chosen) > same_direction and lean(other) < rival_lean(chosen)
+fn is_rival(
+  other: Direction,
+  chosen: Direction,
+  believed_lean: F64 = max_unconfirmed_lean,
+) -> Bool {
+  lens.degrees_between(other, chosen) > same_direction
+    and lean(other) < rival_lean(chosen, believed_lean)
 }
 
 // Two walls say where the vertical is even if no edge shows it, so each right angle is a rival too.
 fn has_rival(chosen: Direction, all: [Direction]) -> Bool {
   all.any(a => is_rival(a, chosen))
     or all.any(a => all.any(b => lens.is_square(a, b) and is_rival(a.cross(b), chosen)))
+}
+
+// A corner outranks a lone slope, but not another corner, such as a mansard roof makes.
+fn has_rival_corner(chosen: Direction, all: [Direction]) -> Bool {
+  all.any(other => is_rival(other, chosen, max_confirmed_lean) and is_confirmed(other, all))
 }
 
 // How far apart the lines pass the picture's center. Of five or more, the outer two are left out,
@@ -117,6 +129,7 @@ pub fn choose(
 
   if is_confirmed(all[index], all) {
     if lean(all[index]) > max_confirmed_lean { fail Doubt.leans_too_far }
+    if has_rival_corner(all[index], all) { fail Doubt.ambiguous_vertical }
   } else {
     if has_rival(all[index], all) { fail Doubt.ambiguous_vertical }
     if needs_a_corner(all[index]) { fail Doubt.leans_too_far }
