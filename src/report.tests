@@ -47,6 +47,13 @@ test "a mansard roof doesn't stand in for verticals that are in plain view" {
   expect is_straight_or_reviewed(Room { camera, photo: scene.photo() })
 }
 
+// Through a lens that's twice as long, the ceiling would be square to the floor.
+test "an estimated lens doesn't make a steep ceiling win over verticals that are in plain view" {
+  camera = Camera { tilt: -15.0 }
+  scene = Scene.room(camera).edges(climbing(79.0), 20)
+  expect is_straight_or_reviewed(Room { camera, photo: Photo { ..scene.photo(), focal_px: none } })
+}
+
 test "a photo with too few verticals is left unchanged, and sent for review" {
   scene = Scene(Camera { pan: 30.0, tilt: 9.0 }).edges(plumb, each(0..=4))
   report = estimate(scene.edges(across, 20).edges(ahead, 20).edges(climbing(38.0), 20).photo())
