@@ -14,6 +14,7 @@ pub table Kind | fewest_verticals: Int | most_verticals: Int | fewest_level: Int
   bare_attic   | 0                     | 4                   | 0                 | 0
   leafy        | 25                    | 25                  | 0                 | 400
   mansard      | 15                    | 25                  | 15                | 0
+  facing_slope | 15                    | 25                  | 15                | 0
 }
 
 pub data Room { camera: Camera, photo: Photo }
@@ -46,6 +47,16 @@ fn any_camera(edit rng: Rng) -> Camera {
     roll: between(edit rng, -5.0, 5.0),
     focal_px: frame.radius() * between(edit rng, 0.7, 1.4),
     frame,
+  }
+}
+
+// A camera that faces the far wall, as for many listings, and is tilted almost as far as we
+// correct.
+fn facing_camera(edit rng: Rng) -> Camera {
+  Camera {
+    ..any_camera(edit rng),
+    pan: between(edit rng, -3.0, 3.0),
+    tilt: between(edit rng, -18.0, 18.0),
   }
 }
 
@@ -96,6 +107,13 @@ fn with_slope(take scene: Scene, edit rng: Rng) -> Scene {
   scene.edges(rising(toward, between(edit rng, 25.0, 80.0)), count(edit rng, 0, 30))
 }
 
+// A steep slope that climbs from the far wall or the near one.
+fn with_facing_slope(take scene: Scene, edit rng: Rng) -> Scene {
+  toward = if toss(edit rng) { ahead } else { -ahead }
+  slope = rising(toward, between(edit rng, 55.0, 80.0))
+  scene.edges(slope, count(edit rng, 8, 30))
+}
+
 // A roof with a steep pitch, and a shallow one that's about square to it.
 fn with_mansard(take scene: Scene, edit rng: Rng) -> Scene {
   toward = toward_any_wall(edit rng)
@@ -108,7 +126,7 @@ fn with_mansard(take scene: Scene, edit rng: Rng) -> Scene {
 
 pub fn draw(kind: Kind, seed: Int) -> Room {
   var rng = random.new(seed)
-  camera = any_camera(edit rng)
+  camera = if kind == :facing_slope { facing_camera(edit rng) } else { any_camera(edit rng) }
   noise_px = camera.frame.radius() * between(edit rng, 0.0002, 0.0008)
   verticals = count(edit rng, kind.fewest_verticals, kind.most_verticals)
   walls = with_verticals(Scene(camera, rng.below(1 << 32), noise_px), verticals, edit rng)
@@ -120,6 +138,7 @@ pub fn draw(kind: Kind, seed: Int) -> Room {
     :sloped => with_slope(walls, edit rng)
     :attic | :bare_attic => with_rafters(walls, edit rng)
     :mansard => with_mansard(walls, edit rng)
+    :facing_slope => with_facing_slope(walls, edit rng)
   }
 
   furnished = built.clutter(count(edit rng, 0, 30)).short_strays(kind.strays)
