@@ -13,6 +13,9 @@ const typical = Lens { focal: 1.0 }
 const shortest_focal = 0.45
 const longest_focal = 2.5
 
+// So many steps across that range are each about 5%, which turns no direction by over 1.4 degrees.
+const focal_steps = 36
+
 // A camera that faces a wall squarely sees the same right angles through any lens. It has to be
 // turned or tilted by about this many radians before they say anything.
 const min_obliqueness = 0.04
@@ -54,10 +57,18 @@ fn estimate(points: [Point]) -> Lens? {
   none
 }
 
-pub fn lens_for(photo: Photo, points: [Point]) -> (Lens, Source) {
-  if photo.focal_px is some(focal_px) {
-    return (Lens { focal: focal_px / photo.frame.radius() }, :given)
-  }
+fn given_lens(photo: Photo) -> Lens? { Lens { focal: (try photo.focal_px) / photo.frame.radius() } }
 
+// The lenses that the photo could have been taken through. An estimate doesn't narrow them, since
+// it may have come from a slope.
+pub fn possible_lenses(photo: Photo) -> List<Lens> {
+  if given_lens(photo) is some(given) { return [given] }
+
+  ratio = (longest_focal / shortest_focal).pow(1.0 / F64(focal_steps))
+  List.filled_by(focal_steps + 1, step => Lens { focal: shortest_focal * ratio.pow(F64(step)) })
+}
+
+pub fn lens_for(photo: Photo, points: [Point]) -> (Lens, Source) {
+  if given_lens(photo) is some(given) { return (given, :given) }
   if estimate(points) is some(estimated) { (estimated, :estimated) } else { (typical, :assumed) }
 }

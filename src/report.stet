@@ -143,7 +143,10 @@ pub fn estimate(photo: Photo, thresholds: Thresholds = Thresholds {}) -> Report 
     points.map(each => Support { point: in_pixels(each.point, frame), segments: each.segments })
   (camera_lens, focal_source) = focal.lens_for(photo, points.map(each => each.point))
   leftovers = vanishing.leftovers(photo, thresholds.min_length_px(frame), points)
-  index = vertical.choose(points, leftovers, camera_lens, thresholds.min_verticals) catch doubt {
+  lenses = focal.possible_lenses(photo)
+  index = vertical.choose(
+    points, leftovers, camera_lens, lenses, thresholds.min_verticals,
+  ) catch doubt {
     return for_review(photo, supports, doubt)
   }
 

@@ -1,6 +1,6 @@
 // Decides which vanishing point is the vertical one. Counting edges won't do, since rafters or
 // stair rails may outnumber the walls' edges, so this goes by the room's right angles.
-import ./edge { Edge }
+import ./edge { Edge, Point }
 import ./lens { Direction, Lens, lean }
 import ./second_look
 import ./transform { Attitude }
@@ -65,9 +65,14 @@ fn has_rival(chosen: Direction, all: [Direction]) -> Bool {
     or all.any(a => all.any(b => lens.is_square(a, b) and is_rival(a.cross(b), chosen)))
 }
 
-// A corner outranks a lone slope, but not another corner, such as a mansard roof makes.
-fn has_rival_corner(chosen: Direction, all: [Direction]) -> Bool {
-  all.any(other => is_rival(other, chosen, max_confirmed_lean) and is_confirmed(other, all))
+// A corner outranks a lone slope, but not another corner, such as a mansard roof makes. If the
+// lens isn't known, the room's own corner may show only through another one.
+fn has_rival_corner(chosen: Point, points: [Point], possible_lenses: [Lens]) -> Bool {
+  possible_lenses.any(tried => {
+    direction = tried.direction(chosen)
+    all = points.map(point => tried.direction(point))
+    all.any(other => is_rival(other, direction, max_confirmed_lean) and is_confirmed(other, all))
+  })
 }
 
 // How far apart the lines pass the picture's center. Of five or more, the outer two are left out,
@@ -110,6 +115,7 @@ pub fn choose(
   points: [VanishingPoint],
   leftovers: [Edge],
   camera_lens: Lens,
+  possible_lenses: [Lens],
   min_verticals: MinVerticals,
 ) -> Size {
   claim if succeeds {
@@ -129,7 +135,9 @@ pub fn choose(
 
   if is_confirmed(all[index], all) {
     if lean(all[index]) > max_confirmed_lean { fail Doubt.leans_too_far }
-    if has_rival_corner(all[index], all) { fail Doubt.ambiguous_vertical }
+    if has_rival_corner(points[index].point, points.map(each => each.point), possible_lenses) {
+      fail Doubt.ambiguous_vertical
+    }
   } else {
     if has_rival(all[index], all) { fail Doubt.ambiguous_vertical }
     if needs_a_corner(all[index]) { fail Doubt.leans_too_far }

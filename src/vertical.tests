@@ -6,7 +6,9 @@ const true_lens = Lens { focal: 0.8 }
 fn vertical_of(scene: Scene, min_verticals: MinVerticals = 5) -> Direction {
   points = vanishing.find(scene.photo(), 100.0)
   leftovers = vanishing.leftovers(scene.photo(), 100.0, points)
-  true_lens.direction(points[choose(points, leftovers, true_lens, min_verticals)].point)
+  true_lens.direction(
+    points[choose(points, leftovers, true_lens, [true_lens], min_verticals)].point
+  )
 }
 
 fn is_plumb(direction: Direction, camera: Camera) -> Bool {
