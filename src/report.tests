@@ -54,6 +54,12 @@ test "an estimated lens doesn't make a steep ceiling win over verticals that are
   expect is_straight_or_reviewed(Room { camera, photo: Photo { ..scene.photo(), focal_px: none } })
 }
 
+// Each of these has some true verticals, but too few among its clutter to be listed.
+test "a ceiling that makes a corner doesn't stand in for faint verticals" {
+  expect is_straight_or_reviewed(rooms.draw(:facing_slope, each(31, 629)))
+  expect is_straight_or_reviewed(rooms.draw(:mansard, 877))
+}
+
 test "a photo with too few verticals is left unchanged, and sent for review" {
   scene = Scene(Camera { pan: 30.0, tilt: 9.0 }).edges(plumb, each(0..=4))
   report = estimate(scene.edges(across, 20).edges(ahead, 20).edges(climbing(38.0), 20).photo())
