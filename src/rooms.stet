@@ -6,15 +6,17 @@ import ./photo { Frame, Photo }
 import ./scene { Camera, Panel, Scene, across, ahead, climbing, plumb }
 
 // `fewest_level` is the fewest level edges along each wall.
-pub table Kind | fewest_verticals: Int | most_verticals: Int | fewest_level: Int | strays: Int {
-  plain        | 6                     | 25                  | 0                 | 0
-  stairs       | 6                     | 25                  | 0                 | 0
-  sloped       | 0                     | 25                  | 0                 | 0
-  attic        | 6                     | 15                  | 0                 | 0
-  bare_attic   | 0                     | 4                   | 0                 | 0
-  leafy        | 25                    | 25                  | 0                 | 400
-  mansard      | 15                    | 25                  | 15                | 0
-  facing_slope | 15                    | 25                  | 15                | 0
+pub table Kind   | fewest_verticals: Int | most_verticals: Int | fewest_level: Int | strays: Int {
+  plain          | 6                     | 25                  | 0                 | 0
+  stairs         | 6                     | 25                  | 0                 | 0
+  sloped         | 0                     | 25                  | 0                 | 0
+  attic          | 6                     | 15                  | 0                 | 0
+  bare_attic     | 0                     | 4                   | 0                 | 0
+  leafy          | 25                    | 25                  | 0                 | 400
+  mansard        | 15                    | 25                  | 15                | 0
+  facing_slope   | 15                    | 25                  | 15                | 0
+  sparse_mansard | 5                     | 10                  | 15                | 0
+  sparse_facing  | 5                     | 10                  | 15                | 0
 }
 
 pub data Room { camera: Camera, photo: Photo }
@@ -126,7 +128,12 @@ fn with_mansard(take scene: Scene, edit rng: Rng) -> Scene {
 
 pub fn draw(kind: Kind, seed: Int) -> Room {
   var rng = random.new(seed)
-  camera = if kind == :facing_slope { facing_camera(edit rng) } else { any_camera(edit rng) }
+  camera = if kind is :facing_slope | :sparse_facing {
+    facing_camera(edit rng)
+  } else {
+    any_camera(edit rng)
+  }
+
   noise_px = camera.frame.radius() * between(edit rng, 0.0002, 0.0008)
   verticals = count(edit rng, kind.fewest_verticals, kind.most_verticals)
   walls = with_verticals(Scene(camera, rng.below(1 << 32), noise_px), verticals, edit rng)
@@ -137,8 +144,8 @@ pub fn draw(kind: Kind, seed: Int) -> Room {
     :stairs => with_stair(walls, edit rng)
     :sloped => with_slope(walls, edit rng)
     :attic | :bare_attic => with_rafters(walls, edit rng)
-    :mansard => with_mansard(walls, edit rng)
-    :facing_slope => with_facing_slope(walls, edit rng)
+    :mansard | :sparse_mansard => with_mansard(walls, edit rng)
+    :facing_slope | :sparse_facing => with_facing_slope(walls, edit rng)
   }
 
   furnished = built.clutter(count(edit rng, 0, 30)).short_strays(kind.strays)

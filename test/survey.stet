@@ -10,14 +10,16 @@ const visible_lean = 2.0
 // The seeds are fixed, so the counts repeat exactly. The limits are just above today's counts.
 // A bare attic has too few verticals, so any number of those may go for review.
 table limits(kind: Kind) -> Limits {
-  :plain        => Limits { rooms: 3000, leaning: 2, reviewed: 360 }
-  :stairs       => Limits { rooms: 3000, leaning: 5, reviewed: 460 }
-  :sloped       => Limits { rooms: 2000, leaning: 8, reviewed: 675 }
-  :attic        => Limits { rooms: 2000, leaning: 2, reviewed: 695 }
-  :bare_attic   => Limits { rooms: 1000, leaning: 8, reviewed: 1000 }
-  :leafy        => Limits { rooms: 200, leaning: 0, reviewed: 12 }
-  :mansard      => Limits { rooms: 2000, leaning: 3, reviewed: 625 }
-  :facing_slope => Limits { rooms: 2000, leaning: 2, reviewed: 205 }
+  :plain          => Limits { rooms: 3000, leaning: 2, reviewed: 360 }
+  :stairs         => Limits { rooms: 3000, leaning: 5, reviewed: 460 }
+  :sloped         => Limits { rooms: 2000, leaning: 8, reviewed: 675 }
+  :attic          => Limits { rooms: 2000, leaning: 2, reviewed: 695 }
+  :bare_attic     => Limits { rooms: 1000, leaning: 8, reviewed: 1000 }
+  :leafy          => Limits { rooms: 200, leaning: 0, reviewed: 12 }
+  :mansard        => Limits { rooms: 2000, leaning: 3, reviewed: 625 }
+  :facing_slope   => Limits { rooms: 2000, leaning: 2, reviewed: 205 }
+  :sparse_mansard => Limits { rooms: 1000, leaning: 30, reviewed: 570 }
+  :sparse_facing  => Limits { rooms: 1000, leaning: 13, reviewed: 460 }
 }
 
 data Limits { rooms: Int, leaning: Int, reviewed: Int }
