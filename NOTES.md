@@ -36,9 +36,10 @@
 - The verticals have to span a tenth of the diagonal, and leaving one out may move the answer by 1°.
 - A vertical is ambiguous if a point 1.5° to 8° from it fits the nearby lines about as well.
 - A vertical that no corner confirms has to lean 10° less than any rival, and have none that leans
-  under 15°. Edges that are too few to be listed as a vanishing point can still be a rival.
+  under 15°.
 - One that a corner confirms has to lean 10° less than any rival that makes a corner too, as a mansard
   roof does, and have no such rival that leans under 20°. With no `focal_px`, a corner through any lens
   of about 10 mm to 54 mm counts.
+- Edges that are too few to be listed as a vanishing point can still be either kind of rival.
 - A direction that leans over 35° isn't counted as vertical at all.
 - With no `focal_px` and no corner to estimate it from, it's taken as half the diagonal.

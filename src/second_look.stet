@@ -71,12 +71,12 @@ pub fn has_close_fit(
   })
 }
 
-// The likeliest direction within `max_lean` degrees of upright that the leftover edges hint at.
+// The likeliest point within `max_lean` degrees of upright that the leftover edges hint at.
 // Five or six true verticals among clutter are too few to be believed, and rafters could then stand
 // in.
-pub fn faint_upright(leftovers: [Edge], max_lean: F64, camera_lens: Lens) -> Direction? {
+pub fn faint_upright(leftovers: [Edge], max_lean: F64, camera_lens: Lens) -> Point? {
   edges = passing_near(leftovers, lens.upright, max_lean, camera_lens)
   candidates = meetings(edges).filter(point => lens.lean(camera_lens.direction(point)) < max_lean)
   point = edge.fit(try candidates.max_by(each => edge.consensus(each, edges)), edges)
-  if chance.luck(point, leftovers) <= faint_luck { camera_lens.direction(point) } else { none }
+  if chance.luck(point, leftovers) <= faint_luck { point } else { none }
 }

@@ -135,14 +135,23 @@ pub fn choose(
 
   if is_confirmed(all[index], all) {
     if lean(all[index]) > max_confirmed_lean { fail Doubt.leans_too_far }
-    if has_rival_corner(points[index].point, points.map(each => each.point), possible_lenses) {
+
+    // A wrong lens misjudges how far faint verticals lean, so they're sought among all candidates.
+    var seen = points.map(each => each.point)
+    if second_look.faint_upright(leftovers, max_candidate_lean, camera_lens) is some(faint) {
+      seen.push(faint)
+    }
+
+    if has_rival_corner(points[index].point, seen, possible_lenses) {
       fail Doubt.ambiguous_vertical
     }
   } else {
     if has_rival(all[index], all) { fail Doubt.ambiguous_vertical }
     if needs_a_corner(all[index]) { fail Doubt.leans_too_far }
     faint = second_look.faint_upright(leftovers, rival_lean(all[index]), camera_lens)
-    if faint is some(other) and is_rival(other, all[index]) { fail Doubt.ambiguous_vertical }
+    if faint is some(other) and is_rival(camera_lens.direction(other), all[index]) {
+      fail Doubt.ambiguous_vertical
+    }
   }
 
   index

@@ -16,8 +16,8 @@ table limits(kind: Kind) -> Limits {
   :attic          => Limits { rooms: 2000, leaning: 2, reviewed: 695 }
   :bare_attic     => Limits { rooms: 1000, leaning: 8, reviewed: 1000 }
   :leafy          => Limits { rooms: 200, leaning: 0, reviewed: 12 }
-  :mansard        => Limits { rooms: 2000, leaning: 3, reviewed: 625 }
-  :facing_slope   => Limits { rooms: 2000, leaning: 2, reviewed: 205 }
+  :mansard        => Limits { rooms: 2000, leaning: 1, reviewed: 630 }
+  :facing_slope   => Limits { rooms: 2000, leaning: 0, reviewed: 210 }
   :sparse_mansard => Limits { rooms: 1000, leaning: 30, reviewed: 570 }
   :sparse_facing  => Limits { rooms: 1000, leaning: 13, reviewed: 460 }
 }
