@@ -78,6 +78,17 @@ test "four door frames are too few verticals, however many short pieces they're 
   expect estimate(scene.photo()).verdict.value == :review(Review { reason: :too_few_verticals })
 }
 
+test "four door frames are too few verticals in a small picture, with ends in whole pixels" {
+  photo = Photo.parse(
+    `{"id":"doors","width":640,"height":480,"focal_px":537,"segments":[`
+      + "[80,5,79,123],[79,141,79,260],[78,277,78,372],"
+      + "[240,6,235,143],[234,163,229,308],"
+      + "[400,6,391,129],[391,148,383,247],[382,263,371,417],"
+      + "[559,5,548,135],[545,155,535,260],[532,275,520,391]]}"
+  )
+  expect estimate(photo).verdict.value == :review(Review { reason: :too_few_verticals })
+}
+
 test "a vanishing point is given in pixels, or as a direction if it's at infinity" {
   // The camera's axis is 10 degrees above level, so y is 1500 - 2000 / tan 10°.
   tilted = estimate(Scene(Camera { tilt: 10.0 }, noise_px: 0.0).edges(plumb, 9).photo())
