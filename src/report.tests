@@ -1,3 +1,4 @@
+import random
 import vectors { Vec2, vec2 }
 import ./photo { Segment }
 import ./rooms { Kind, Room }
@@ -190,4 +191,24 @@ test "pieces never make up for a missing vertical" (
   }
 
   expect estimate(room.photo(), Thresholds { min_verticals: posts + 1 }).verdict.value is :review(_)
+}
+
+// A detector is off by a fraction of a pixel at any size, which matters most in a small picture.
+test "an edge's pieces are one line, whatever the picture's size" {
+  width = each(480, 640, 800, 1024, 1920, 4000)
+  frame = Frame { width, height: width * 3 / 4 }
+  for seed in 0..60 {
+    var rng = random.new(seed)
+    posts = 3 + rng.below(4)
+    pieces = 2 + rng.below(8)
+    camera = Camera { tilt: 16.0 * rng.float() - 8.0, focal_px: frame.radius(), frame }
+    var room = Scene(camera, seed, noise_px: 0.3 + 0.4 * rng.float())
+    for post in 1..=posts {
+      top = vec2(F64(post * width / (posts + 1)), 5.0)
+      room = room.broken_edge(plumb, top, pieces, 0.8 * F64(frame.height) / F64(pieces))
+    }
+
+    points = vanishing.find(room.photo(), 0.02 * frame.diagonal())
+    expect points.all(point => point.lines.size <= posts)
+  }
 }
