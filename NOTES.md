@@ -33,6 +33,7 @@
 - A point that luck could explain is dropped, and its segments support nothing. So a cluttered photo
   may need more verticals than `--min-verticals`, though fewer if they're long or aim precisely.
 - The pieces of one straight edge count as one vertical, and so do short edges that could be.
+  A segment's ends are taken to be off by about 1/4,000 of the diagonal, and by at least half a pixel.
 - The verticals have to span a tenth of the diagonal, and leaving one out may move the answer by 1°.
 - A vertical is ambiguous if a point 1.5° to 8° from it fits the nearby lines about as well.
 - A vertical that no corner confirms has to lean 10° less than any rival, and have none that leans

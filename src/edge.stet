@@ -1,7 +1,7 @@
 // The geometry of segments and the points that they aim at.
 //
 // Everything here is in centered coordinates: the origin is the picture's center, and the unit is
-// its radius. So no threshold depends on the picture's resolution.
+// its radius. So only the detector's noise depends on the picture's resolution.
 import vectors { Vec2, Vec3, vec2 }
 import ./photo { Frame, Segment }
 
@@ -13,7 +13,8 @@ pub type Point = Vec3<F64>
 pub const tolerance = 1.5.to_radians().sin()
 
 // How far a detector typically misplaces a segment's end, which is a pixel in a 10-megapixel photo.
-const end_noise = 0.0005
+// A small picture is no more exact than half a pixel.
+fn end_noise(frame: Frame) -> F64 { max(0.0005, 0.5 / frame.radius()) }
 
 // How far a built edge is typically off the direction that it's meant to have, in radians.
 const out_of_true = 0.15.to_radians()
@@ -24,7 +25,8 @@ pub type Edge {
   pub readonly line: Vec3<F64>,  // scaled so that its x and y are a unit normal
   middle: Vec2<F64>,
   pub readonly length: F64,
-  blur: F64,  // how many radians its direction is off, if its ends are misplaced in opposite ways
+  noise: F64,  // how far its ends are typically misplaced
+  blur: F64,   // how many radians its direction is off, if its ends are misplaced in opposite ways
 }
 
 pub fn Edge.new(segment: Segment, frame: Frame) -> Edge {
@@ -32,11 +34,13 @@ pub fn Edge.new(segment: Segment, frame: Frame) -> Edge {
   to = (segment.to - frame.center()).scale(1.0 / frame.radius())
   normal = (to - from).perpendicular().normalize() else panic("very short segments were left out")
   length = (to - from).length()
+  noise = end_noise(frame)
   Edge {
     line: Vec3.of(normal, -normal.dot(from)),
     middle: from.mix(to, 0.5),
     length,
-    blur: 2.0 * end_noise / length,
+    noise,
+    blur: 2.0 * noise / length,
   }
 }
 
@@ -78,7 +82,7 @@ pub fn consensus(point: Point, edges: [Edge]) -> F64 { edges.sum(each => each.vo
 // short.
 fn Edge.is_in_line_with(self, other: Edge) -> Bool {
   drift = max(tolerance / 2.0, 3.0 * @blur)
-  allowance = 8.0 * end_noise + (other.middle - @middle).length() * drift
+  allowance = 8.0 * @noise + (other.middle - @middle).length() * drift
   @line.dot(Vec3.of(other.middle, 1.0)).abs() <= allowance
 }
 
@@ -126,7 +130,7 @@ fn refit(point: Point, edges: [Edge]) -> Point {
     leverage = edge.length / 2.0 / edge.reach(point)
     offset = edge.line.dot(point) * leverage
     slope = vec2(edge.line.dot(across), edge.line.dot(along)).scale(leverage)
-    weighted = slope.scale(1.0 / (1.0 + (offset / end_noise).powi(2)))
+    weighted = slope.scale(1.0 / (1.0 + (offset / edge.noise).powi(2)))
     first += weighted.scale(slope.x)
     second += weighted.scale(slope.y)
     target -= weighted.scale(offset)

@@ -100,8 +100,12 @@ test "a vanishing point is given in pixels, or as a direction if it's at infinit
 }
 
 test "a picture that's too small to crop is sent for review" {
-  camera = Camera { roll: 5.0, focal_px: 1.0, frame: Frame { width: 1, height: 1 } }
-  report = estimate(Scene(camera, noise_px: 0.0).edges(plumb, 12).photo())
+  var strip = Scene(Camera { roll: 5.0, frame: Frame { width: 4000, height: 1 } }, noise_px: 0.0)
+  for post in 1..=7 {
+    strip = strip.broken_edge(plumb, vec2(F64(post) * 500.0, -60.0), 1, 120.0)
+  }
+
+  report = estimate(strip.photo())
   expect report.verdict.value == :review(Review { reason: :no_crop })
 }
 
