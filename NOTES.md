@@ -6,14 +6,26 @@
   and under 5 separate lines. Both are options, and neither has been tuned on real photos.
 - What shape should the crop have? We keep the photo's own proportions, so that it fits the same
   slot in a listing.
-- How large a lean should be corrected unseen? A steep ceiling seen by a tilted camera can look just
-  like walls, if neither the true verticals nor two level directions show. We stop at 20° if a corner
-  of the room confirms the vertical, and otherwise at 15°, or at 6° of roll. A ceiling of about 55° or
-  more can still pass in such a photo, mostly without `focal_px`, which breaks rule 5. Lower limits,
-  or always asking for a corner, would send more good photos for review.
+- How large a lean should be corrected unseen? We stop at 20° if a corner of the room confirms the
+  vertical, and otherwise at 15°, or at 6° of roll. A ceiling of about 50° or more can still pass for
+  the walls, which breaks rule 5 and leaves them off by up to 37°. In these photos its edges are just
+  like those of a good room. The rates are for simulated pitches of 65° or 70° to about 80°.
+  - One faces a wall, and has no verticals and no `focal_px`: about 1 in 3 lean. Requiring `focal_px`
+    would stop nearly all of those.
+  - One has a mansard roof and no verticals: about 3 in 5 lean. Stopping that would send good rooms
+    with a shallow ceiling for review.
+  - One has a mansard roof and clear verticals, but level edges in just one direction, so that only
+    the roof makes a corner: about 3 in 5 lean. Doubting a corner whenever another direction is more
+    upright would stop most, and send good rooms with a steep slope for review.
+- Is it right to review a room whose roof makes a corner too? We do, since nothing says which corner is
+  the room's. That's about a third of mansards, though most of them would have come out right.
 - How many more reviews is it worth to avoid a slight lean? A few bunched verticals, with a rail or two
   strays that happen to agree, can still leave the walls off by 2° to 6°, which also breaks rule 5.
   Asking for a wider win over the next best fit stopped a third of those, for 2 more reviews in 100.
+- Should a stray count as a vertical if it happens to agree? It does, as nothing tells them apart. So
+  about 2 in 100 rooms with four true verticals reach five with a floorboard, and are straightened.
+- Should an id that isn't valid Unicode be refused? Half a surrogate pair, such as `\udce9` from a
+  Latin-1 file name, is printed back as U+FFFD, so the report's id no longer matches the photo's.
 
 ## Rules that must always hold
 1. No segment supports two vanishing points.
@@ -43,4 +55,6 @@
   of about 10 mm to 54 mm counts.
 - Edges that are too few to be listed as a vanishing point can still be either kind of rival.
 - A direction that leans over 35° isn't counted as vertical at all.
+- If several corners give different focal lengths, the most upright wins, and then the most usual lens.
+  In a photo that faces a wall, that can be a stair's, and the tilt is then off by up to 9°.
 - With no `focal_px` and no corner to estimate it from, it's taken as half the diagonal.

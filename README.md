@@ -11,12 +11,14 @@ rails and sloped ceilings, and reports the camera's tilt and roll, a transform a
 `--min-length` ignores segments under that percentage of the picture's diagonal (2 by default).
 `--min-verticals` sends a photo for review if fewer separate lines agree (5 by default).
 
-It exits with 0 even if photos need review, with 1 if a line was invalid, and with 2 for a wrong
-option or unreadable input. 5,000 photos of 300 segments take about 16 seconds.
+It exits with 0 even if photos need review, with 1 if a line was invalid, with 2 for a wrong option
+or unreadable input, and with 101 if its output couldn't be written. 5,000 photos of 300 segments
+take about 16 seconds.
 
 ## Input
 Each line is one photo. A segment is `[x1, y1, x2, y2]`, in pixels from the top left corner.
-`focal_px` is the focal length in pixels. It's optional, but the tilt is more reliable with it.
+`focal_px` is the focal length in pixels. It's optional, but with it the tilt is more reliable, and a
+steep ceiling is less likely to pass for the walls.
 
     {"id":"stairs","width":800,"height":600,"focal_px":500,"segments":[[40,500,76,80],[160,500,184,80]]}
 
@@ -67,10 +69,10 @@ These are proved of every report that's made:
 
 Those proofs use the program's own geometry, so these are only tested, against separate geometry:
 measuring a length, what counts as aiming at a point or as one line, and that the matrices stand
-that point upright. So are the tilt and roll (to half a degree), the focal length, that the two
-matrices undo each other (to a thousandth of a pixel or so, and 0.2 at the largest size), that the
-crop is the largest, reading and printing JSON, that each line is answered in order, and that odd
-input causes no crash.
+that point upright. So are the tilt and roll (to half a degree, given `focal_px`), the focal length,
+that the two matrices undo each other (to a thousandth of a pixel or so, and 0.2 at the largest
+size), that the crop is the largest, reading and printing JSON, that each line is answered in order,
+and that odd input causes no crash.
 
 Nothing proves that a good photo gets straightened, or that the chosen vertical is the walls', and
 sometimes it isn't. Both are measured on simulated rooms, and never on real photos. test/survey.stet
@@ -79,9 +81,17 @@ holds the rates down. These are from other seeds than it uses, with half of the 
 
 | Rooms | Verticals | Sent for review | Straightened, but the walls lean by 2° or more |
 |-|-|-|-|
-| Plain | 6 to 25 | 12% | 6 of 10,000 |
-| A stair along a side wall | 6 to 25 | 15% | 3 of 10,000 |
-| 400 more short strays | 25 | 3% | 1 of 1,000 |
-| A slope of 25° to 80° | 0 to 25 | 35% | 46 of 10,000 |
-| Rafters of 70° to 80° from a side wall | 6 to 15 | 35% | 12 of 10,000 |
-| The same rafters | 0 to 4 | 99% | 71 of 10,000 |
+| Plain | 6 to 25 | 11% | 4 of 10,000 |
+| A stair along a side wall | 6 to 25 | 15% | 4 of 10,000 |
+| 400 more short strays | 25 | 4% | 0 of 1,000 |
+| A slope of 25° to 80° | 0 to 25 | 34% | 41 of 10,000 |
+| Rafters of 70° to 80° from a side wall | 6 to 15 | 35% | 11 of 10,000 |
+| The same rafters | 0 to 4 | 99% | 68 of 10,000 |
+| A mansard roof of 55° to 80°, over two clear walls | 15 to 25 | 32% | 3 of 10,000 |
+| The same roof | 5 to 10 | 60% | 255 of 10,000 |
+| Facing a wall, under a slope of 55° to 80° | 15 to 25 | 10% | 2 of 10,000 |
+| The same slope | 5 to 10 | 45% | 167 of 10,000 |
+
+A few kinds of photo do far worse, and NOTES.md lists them. These pictures are 1920×1080 or larger.
+At 1024×768 or less, with a detector that's off by 0.5 to 1 pixel, about a third of plain rooms go
+for review, and up to 1 in 100 lean.
