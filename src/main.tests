@@ -43,6 +43,21 @@ test "a bad line is reported in its place, and doesn't affect the others" with s
   })
 }
 
+// Each photo's report is on the same line of the other file.
+const roofs: Str = embed "../test/roofs.jsonl"
+const roof_reports: Str = embed "../test/roof_reports.jsonl"
+
+fn expect_roof_report(id: Str) {
+  index =
+    roofs.lines().find_where(line => line.contains(json.quote(id))) else panic("no such photo")
+  expect report_on(roofs.lines()[index], Thresholds {}) == roof_reports.lines()[index]
+}
+
+// Only the roof makes a corner. The second has no focal length, and the third has no verticals.
+test "a nearly level photo isn't tipped over to suit a mansard roof" {
+  expect_roof_report(each("mansard", "side-mansard", "bare-mansard"))
+}
+
 fn line_of(room: Photo) -> Text {
   segments = room.segments.map(each => [each.from.x, each.from.y, each.to.x, each.to.y])
   focal = if room.focal_px is some(focal_px) { `"focal_px":` + "{focal_px}," } else { "" }
