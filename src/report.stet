@@ -137,6 +137,12 @@ pub fn estimate(photo: Photo, thresholds: Thresholds = Thresholds {}) -> Report 
     :review(_) => result.changes_nothing(photo.frame)
   }
 
+  // No photo is straightened if its listed points show a more upright direction.
+  spec directions = exact.map(each => used_lens.direction(each.point))
+  claim if result.verdict.value is :straightened(found) {
+    vertical.is_most_upright(directions[found.vertical], directions)
+  }
+
   frame = photo.frame
   points = vanishing.find(photo, thresholds.min_length_px(frame))
   supports =

@@ -1,5 +1,5 @@
 import random
-import vectors { Vec2, vec2 }
+import vectors { Vec2, Vec3, vec2, vec3 }
 import ./photo { Segment }
 import ./rooms { Kind, Room }
 import ./scene { Camera, Scene, across, ahead, climbing, plumb, warp }
@@ -176,6 +176,41 @@ test "whatever aims at the printed vertical stands straight, all over the crop" 
       expect moved.x.is_near(F64(x), 0.01) and (moved.y - F64(y)).abs() > 30.0
     }
   }
+}
+
+fn printed_directions(report: Report, frame: Frame, focal_px: F64) -> List<Vec3<F64>> {
+  report.vanishing_points.map(each => {
+    [x, y, z] = each.point
+    vec3(x - z * F64(frame.width) / 2.0, y - z * F64(frame.height) / 2.0, z * focal_px)
+  })
+}
+
+fn degrees_apart(a: Vec3<F64>, b: Vec3<F64>) -> F64 {
+  min(a.dot(b).abs() / (a.length() * b.length()), 1.0).acos().to_degrees()
+}
+
+// Printing a point and the focal length moves an angle by less than this many degrees.
+const printing_error = 0.02
+
+// Whether the directions show a more upright one, with `margin` degrees to spare at each limit.
+fn shows_more_upright(listed: [Vec3<F64>], chosen: Vec3<F64>, margin: F64) -> Bool {
+  implied = listed.flat_map(a => {
+    listed.filter(b => degrees_apart(a, b) >= 87.0 + margin).map(b => a.cross(b))
+  })
+
+  (listed + implied).any(other => {
+    degrees_apart(other, chosen) > 5.0 + margin
+      and degrees_apart(other, plumb) < degrees_apart(chosen, plumb) - margin
+  })
+}
+
+test "a straightened photo's printed points show no more upright direction" {
+  set_time_limit(120s)
+  photo = rooms.draw(each(Kind.all), each(0..25)).photo
+  report = estimate(photo)
+  :straightened(found) = report.verdict.value else return
+  listed = printed_directions(report, photo.frame, found.focal_px)
+  expect not shows_more_upright(listed, listed[found.vertical], printing_error)
 }
 
 type Posts = Int where 2 <= it <= 6

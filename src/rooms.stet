@@ -17,6 +17,8 @@ pub table Kind   | fewest_verticals: Int | most_verticals: Int | fewest_level: I
   facing_slope   | 15                    | 25                  | 15                | 0
   sparse_mansard | 5                     | 10                  | 15                | 0
   sparse_facing  | 5                     | 10                  | 15                | 0
+  ridge_mansard  | 15                    | 25                  | 15                | 0
+  bare_mansard   | 0                     | 0                   | 15                | 0
 }
 
 pub data Room { camera: Camera, photo: Photo }
@@ -117,13 +119,19 @@ fn with_facing_slope(take scene: Scene, edit rng: Rng) -> Scene {
 }
 
 // A roof with a steep pitch, and a shallow one that's about square to it.
-fn with_mansard(take scene: Scene, edit rng: Rng) -> Scene {
-  toward = toward_any_wall(edit rng)
+fn with_mansard(take scene: Scene, toward: Vec3<F64>, edit rng: Rng) -> Scene {
   steep = between(edit rng, 55.0, 80.0)
   shallow = between(edit rng, 86.0, 94.0) - steep
   scene
     .edges(rising(toward, steep), count(edit rng, 8, 30))
     .edges(rising(-toward, shallow), count(edit rng, 8, 30))
+}
+
+// A mansard roof, and level edges that all run along its ridge, so that only the roof has a corner.
+fn with_ridge_mansard(take scene: Scene, fewest_level: Int, edit rng: Rng) -> Scene {
+  toward = toward_any_wall(edit rng)
+  level = scene.edges(toward.cross(plumb), count(edit rng, fewest_level, 30))
+  with_mansard(level, toward, edit rng)
 }
 
 pub fn draw(kind: Kind, seed: Int) -> Room {
@@ -136,15 +144,22 @@ pub fn draw(kind: Kind, seed: Int) -> Room {
 
   noise_px = camera.frame.radius() * between(edit rng, 0.0002, 0.0008)
   verticals = count(edit rng, kind.fewest_verticals, kind.most_verticals)
-  walls = with_verticals(Scene(camera, rng.below(1 << 32), noise_px), verticals, edit rng)
-    .edges(across, count(edit rng, kind.fewest_level, 30))
-    .edges(ahead, count(edit rng, kind.fewest_level, 30))
+  var walls = with_verticals(Scene(camera, rng.below(1 << 32), noise_px), verticals, edit rng)
+  if kind != :ridge_mansard {
+    walls = walls
+      .edges(across, count(edit rng, kind.fewest_level, 30))
+      .edges(ahead, count(edit rng, kind.fewest_level, 30))
+  }
+
   built = match kind {
     :plain | :leafy => walls
     :stairs => with_stair(walls, edit rng)
     :sloped => with_slope(walls, edit rng)
     :attic | :bare_attic => with_rafters(walls, edit rng)
-    :mansard | :sparse_mansard => with_mansard(walls, edit rng)
+    :mansard | :sparse_mansard | :bare_mansard => {
+      with_mansard(walls, toward_any_wall(edit rng), edit rng)
+    }
+    :ridge_mansard => with_ridge_mansard(walls, kind.fewest_level, edit rng)
     :facing_slope | :sparse_facing => with_facing_slope(walls, edit rng)
   }
 

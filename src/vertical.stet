@@ -110,6 +110,21 @@ fn likeliest(all: [Direction]) -> Size? {
   if is_candidate(all[index]) { index } else { none }
 }
 
+// Leans that differ only by rounding are equal.
+spec fn outranks(other: Direction, chosen: Direction) -> Bool {
+  lens.degrees_between(other, chosen) > 5.0 and lean(other) < lean(chosen) - 1e-9
+}
+
+// No point shows a more upright direction, and nor do two that are within 3 degrees of square.
+// The limits are written out, so that a change to one of the code's can't weaken the rule.
+pub spec fn is_most_upright(chosen: Direction, all: [Direction]) -> Bool {
+  every a in all {
+    not outranks(a, chosen) and every b in all {
+      if lens.degrees_between(a, b) >= 87.0 { not outranks(a.cross(b), chosen) }
+    }
+  }
+}
+
 // Returns the position of the vertical vanishing point, or fails with the reason to doubt it.
 pub fn choose(
   points: [VanishingPoint],

@@ -8,7 +8,7 @@ import ../src/rooms { Kind }
 const visible_lean = 2.0
 
 // The seeds are fixed, so the counts repeat exactly. The limits are just above today's counts.
-// A bare attic has too few verticals, so any number of those may go for review.
+// A bare attic or mansard has too few verticals, so any number of those may go for review.
 table limits(kind: Kind) -> Limits {
   :plain          => Limits { rooms: 3000, leaning: 2, reviewed: 360 }
   :stairs         => Limits { rooms: 3000, leaning: 5, reviewed: 460 }
@@ -20,6 +20,8 @@ table limits(kind: Kind) -> Limits {
   :facing_slope   => Limits { rooms: 2000, leaning: 0, reviewed: 210 }
   :sparse_mansard => Limits { rooms: 1000, leaning: 30, reviewed: 570 }
   :sparse_facing  => Limits { rooms: 1000, leaning: 13, reviewed: 460 }
+  :ridge_mansard  => Limits { rooms: 1000, leaning: 29, reviewed: 775 }
+  :bare_mansard   => Limits { rooms: 1000, leaning: 30, reviewed: 1000 }
 }
 
 data Limits { rooms: Int, leaning: Int, reviewed: Int }
