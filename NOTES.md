@@ -34,6 +34,7 @@
 4. A photo with too few agreeing verticals is left unchanged and sent for review.
 5. In a straightened photo it's the walls that stand straight, not a stair rail or a sloped ceiling.
 6. Every photo gets one answer, which is the same on every run and whatever else is in the batch.
+7. No photo is straightened if its listed points show a more upright direction, as README.md defines it.
 
 ## Other rules
 - The lens is taken to have no distortion, and its axis to pass through the picture's center.
@@ -54,6 +55,8 @@
   roof does, and have no such rival that leans under 20°. With no `focal_px`, a corner through any lens
   of about 10 mm to 54 mm counts.
 - Edges that are too few to be listed as a vanishing point can still be either kind of rival.
+- A more upright direction is the reason for review only if there's no other, apart from `no_crop`.
+  Leans within a billionth of a degree are equal, so that rounding doesn't break a tie.
 - A direction that leans over 35° isn't counted as vertical at all.
 - If several corners give different focal lengths, the most upright wins, and then the most usual lens.
   In a photo that faces a wall, that can be a stair's, and the tilt is then off by up to 9°.

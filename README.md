@@ -51,6 +51,13 @@ A photo for review has identity matrices, the whole picture as its crop, and a `
 | `leans_too_far` | It's a deliberate angle, a steep ceiling or rafters. |
 | `no_crop` | The picture is too small to crop. |
 
+Even if a corner of the room confirms the vertical, it's `ambiguous_vertical` when the listed points
+show a more upright direction, which is one that's over 5° from it and leans less. An equal lean isn't
+less. Each listed point is a direction, and so is the one that's square to any two of them that are
+within 3° of square to each other. All are measured through the photo's one focal length, whether
+given, estimated or assumed. So a good room goes for review if its ceiling looks more upright than
+its walls.
+
 An invalid line has just its `line` number, the `problem`, and its `id` if that could be read.
 
 ## What's proved and what's tested
@@ -64,12 +71,15 @@ These are proved of every report that's made:
 - A straightened photo's vertical lists at least `--min-verticals` segments that lie on separate
   lines, and its matrices, tilt and roll are worked out from that point. Any other photo is sent for
   review, with identity matrices and nothing cropped.
+- No photo is straightened if its listed points, before they're rounded for printing, show a more
+  upright direction.
 - Answering a line of input prints exactly once. A photo's report depends only on its line and the
   options.
 
 Those proofs use the program's own geometry, so these are only tested, against separate geometry:
-measuring a length, what counts as aiming at a point or as one line, and that the matrices stand
-that point upright. So are the tilt and roll (to half a degree, given `focal_px`), the focal length,
+measuring a length, a lean or the angle between two directions, what counts as aiming at a point or as
+one line, and that the matrices stand that point upright.
+So are the tilt and roll (to half a degree, given `focal_px`), the focal length,
 that the two matrices undo each other (to a thousandth of a pixel or so, and 0.2 at the largest
 size), that the crop is the largest, reading and printing JSON, that each line is answered in order,
 and that odd input causes no crash.

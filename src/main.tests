@@ -58,6 +58,14 @@ test "a nearly level photo isn't tipped over to suit a mansard roof" {
   expect_roof_report(each("mansard", "side-mansard", "bare-mansard"))
 }
 
+test "a good room goes for review if its ceiling looks more upright than its walls" {
+  expect_roof_report("upright-slope")
+}
+
+test "a room is straightened if nothing looks more upright than its walls" {
+  expect_roof_report(each("steep-slope", "shallow-ceiling", "looking-down"))
+}
+
 fn line_of(room: Photo) -> Text {
   segments = room.segments.map(each => [each.from.x, each.from.y, each.to.x, each.to.y])
   focal = if room.focal_px is some(focal_px) { `"focal_px":` + "{focal_px}," } else { "" }

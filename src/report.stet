@@ -138,9 +138,8 @@ pub fn estimate(photo: Photo, thresholds: Thresholds = Thresholds {}) -> Report 
   }
 
   // No photo is straightened if its listed points show a more upright direction.
-  spec directions = exact.map(each => used_lens.direction(each.point))
   claim if result.verdict.value is :straightened(found) {
-    vertical.is_most_upright(directions[found.vertical], directions)
+    vertical.is_most_upright(exact[found.vertical].point, exact, used_lens)
   }
 
   frame = photo.frame

@@ -9,7 +9,7 @@ type Tilt = Int where -18 <= it <= 18
 type Roll = Int where -8 <= it <= 8
 type Pitch = Int where 25 <= it <= 70
 
-test "a cluttered room with a slope is straightened" (
+test "a cluttered room with a slope is straightened, unless it shows a more upright direction" (
   pan: Pan,
   tilt: Tilt,
   roll: Roll,
@@ -18,7 +18,14 @@ test "a cluttered room with a slope is straightened" (
 ) {
   camera = Camera { pan: F64(pan), tilt: F64(tilt), roll: F64(roll) }
   report = estimate(Scene.room(camera, seed).edges(climbing(F64(pitch)), 30).clutter(20).photo())
-  :straightened(found) = report.verdict.value else panic("it was sent for review")
+  :straightened(found) = report.verdict.value else {
+    listed = printed_directions(report, camera.frame, camera.focal_px)
+    walls = listed.min_by(each => degrees_apart(each, camera.sees(plumb))) else panic("no points")
+    expect report.verdict.value == :review(Review { reason: :ambiguous_vertical })
+    expect degrees_apart(walls, camera.sees(plumb)) < 0.5
+    expect shows_more_upright(listed, walls, -printing_error)
+    return
+  }
 
   expect found.tilt_degrees.is_near(camera.tilt, 0.5)
     and found.roll_degrees.is_near(camera.roll, 0.5)
@@ -107,6 +114,17 @@ test "a picture that's too small to crop is sent for review" {
 
   report = estimate(strip.photo())
   expect report.verdict.value == :review(Review { reason: :no_crop })
+}
+
+test "a more upright direction is the reason for review, even if there's no crop either" {
+  // The picture is a strip through the middle of a whole room's edges.
+  camera = Camera { pan: 10.0, tilt: 14.0, roll: 3.0 }
+  (rafters, reason) = each((0, Doubt.no_crop), (20, Doubt.ambiguous_vertical))
+  room = Scene.room(camera).edges(climbing(105.0), rafters).photo()
+  frame = Frame { width: 4000, height: 1 }
+  shift = frame.center() - room.frame.center()
+  segments = room.segments.map(each => Segment { from: each.from + shift, to: each.to + shift })
+  expect estimate(Photo { ..room, frame, segments }).verdict.value == :review(Review { reason })
 }
 
 test "a steep ceiling isn't straightened, even if a wrong lens would square it with the floor" {

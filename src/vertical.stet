@@ -23,6 +23,9 @@ const clear_lead = 10.0
 // Directions within this many degrees are two measurements of one, and not rivals.
 const same_direction = 5.0
 
+// Leans within this many degrees are equal, and differ only by rounding.
+const same_lean = 1e-9
+
 // The verticals have to span this much of the picture's radius to show how they converge.
 const min_spread = 0.2
 
@@ -46,32 +49,29 @@ fn is_confirmed(direction: Direction, all: [Direction]) -> Bool {
 }
 
 // A direction that would have been believed by itself is always a rival.
-fn rival_lean(chosen: Direction, believed_lean: F64 = max_unconfirmed_lean) -> F64 {
+fn rival_lean(chosen: Direction, believed_lean: F64) -> F64 {
   max(lean(chosen) + clear_lead, believed_lean)
 }
 
-fn is_rival(
-  other: Direction,
-  chosen: Direction,
-  believed_lean: F64 = max_unconfirmed_lean,
-) -> Bool {
-  lens.degrees_between(other, chosen) > same_direction
-    and lean(other) < rival_lean(chosen, believed_lean)
+// Whether it's a different direction, and leans by less than `lean_limit` degrees.
+fn is_rival(other: Direction, chosen: Direction, lean_limit: F64) -> Bool {
+  lens.degrees_between(other, chosen) > same_direction and lean(other) < lean_limit
 }
 
 // Two walls say where the vertical is even if no edge shows it, so each right angle is a rival too.
-fn has_rival(chosen: Direction, all: [Direction]) -> Bool {
-  all.any(a => is_rival(a, chosen))
-    or all.any(a => all.any(b => lens.is_square(a, b) and is_rival(a.cross(b), chosen)))
+fn has_rival(chosen: Direction, all: [Direction], lean_limit: F64) -> Bool {
+  all.any(a => is_rival(a, chosen, lean_limit))
+    or all.any(a => all.any(b => lens.is_square(a, b) and is_rival(a.cross(b), chosen, lean_limit)))
 }
 
-// A corner outranks a lone slope, but not another corner, such as a mansard roof makes. If the
+// Another corner, such as a mansard roof makes, is a rival even if it leans somewhat more. If the
 // lens isn't known, the room's own corner may show only through another one.
 fn has_rival_corner(chosen: Point, points: [Point], possible_lenses: [Lens]) -> Bool {
   possible_lenses.any(tried => {
     direction = tried.direction(chosen)
     all = points.map(point => tried.direction(point))
-    all.any(other => is_rival(other, direction, max_confirmed_lean) and is_confirmed(other, all))
+    lean_limit = rival_lean(direction, max_confirmed_lean)
+    all.any(other => is_rival(other, direction, lean_limit) and is_confirmed(other, all))
   })
 }
 
@@ -117,10 +117,14 @@ spec fn outranks(other: Direction, chosen: Direction) -> Bool {
 
 // No point shows a more upright direction, and nor do two that are within 3 degrees of square.
 // The limits are written out, so that a change to one of the code's can't weaken the rule.
-pub spec fn is_most_upright(chosen: Direction, all: [Direction]) -> Bool {
-  every a in all {
-    not outranks(a, chosen) and every b in all {
-      if lens.degrees_between(a, b) >= 87.0 { not outranks(a.cross(b), chosen) }
+pub spec fn is_most_upright(point: Point, points: [VanishingPoint], camera_lens: Lens) -> Bool {
+  chosen = camera_lens.direction(point)
+  every first in points {
+    every second in points {
+      a = camera_lens.direction(first.point)
+      b = camera_lens.direction(second.point)
+      not outranks(a, chosen)
+        and if lens.degrees_between(a, b) >= 87.0 { not outranks(a.cross(b), chosen) }
     }
   }
 }
@@ -136,6 +140,8 @@ pub fn choose(
   claim if succeeds {
     result < points.size and points[result].lines.size >= min_verticals
   }
+
+  claim if succeeds { is_most_upright(points[result].point, points, camera_lens) }
 
   all = points.map(each => camera_lens.direction(each.point))
   index = likeliest(all) else fail Doubt.too_few_verticals
@@ -161,13 +167,17 @@ pub fn choose(
       fail Doubt.ambiguous_vertical
     }
   } else {
-    if has_rival(all[index], all) { fail Doubt.ambiguous_vertical }
+    lean_limit = rival_lean(all[index], max_unconfirmed_lean)
+    if has_rival(all[index], all, lean_limit) { fail Doubt.ambiguous_vertical }
     if needs_a_corner(all[index]) { fail Doubt.leans_too_far }
-    faint = second_look.faint_upright(leftovers, rival_lean(all[index]), camera_lens)
-    if faint is some(other) and is_rival(camera_lens.direction(other), all[index]) {
+    faint = second_look.faint_upright(leftovers, lean_limit, camera_lens)
+    if faint is some(other) and is_rival(camera_lens.direction(other), all[index], lean_limit) {
       fail Doubt.ambiguous_vertical
     }
   }
+
+  // Even a corner may be a roof's, so nothing is believed over a direction that's more upright.
+  if has_rival(all[index], all, lean(all[index]) - same_lean) { fail Doubt.ambiguous_vertical }
 
   index
 }

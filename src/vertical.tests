@@ -20,10 +20,50 @@ test "the walls win over stair rails or rafters that outnumber them" {
   expect is_plumb(vertical_of(Scene.room(camera).edges(climbing(each(35.0, 60.0)), 60)), camera)
 }
 
-test "the walls win over an attic's slope that looks more upright than they do" {
+test "a corner doesn't settle it if an attic's slope looks more upright than the walls" {
   camera = Camera { pan: 10.0, tilt: 14.0 }
   expect lean(camera.sees(climbing(105.0))) < 5.0
-  expect is_plumb(vertical_of(Scene.room(camera).edges(climbing(105.0), 40)), camera)
+  expect vertical_of(Scene.room(camera).edges(climbing(105.0), 40)) fails :ambiguous_vertical
+}
+
+fn exact_room(camera: Camera) -> Scene {
+  Scene(camera, noise_px: 0.0).edges(plumb, 20).edges(across, 25).edges(ahead, 25)
+}
+
+test "a more upright direction counts only if it's over 5 degrees from the walls" {
+  camera = Camera { pan: 10.0, tilt: 12.0 }
+  expect is_plumb(vertical_of(exact_room(camera).edges(climbing(94.8), 12)), camera)
+  expect vertical_of(exact_room(camera).edges(climbing(95.2), 12)) fails :ambiguous_vertical
+}
+
+test "two points show a direction only if they're within 3 degrees of square" {
+  camera = Camera { tilt: 12.0 }
+  expect is_plumb(vertical_of(with_fork(exact_room(camera), 12.0, each(86.8, 93.2))), camera)
+  expect vertical_of(
+    with_fork(exact_room(camera), 12.0, each(87.2, 92.8))
+  ) fails :ambiguous_vertical
+}
+
+// Two families of edges on one slope, which are that many degrees apart.
+fn with_fork(take scene: Scene, pitch: F64, apart: F64) -> Scene {
+  aside = across.scale((apart / 2.0).to_radians().tan())
+  scene.edges(climbing(pitch) + aside, 15).edges(climbing(pitch) - aside, 15)
+}
+
+test "an equal lean isn't less, however it's rounded" {
+  // The direction that's square to the ceiling leans just as far as the walls, but the other way.
+  camera = Camera { tilt: F64(each(6..=18)) }
+  points = [plumb, across, ahead, climbing(2.0 * camera.tilt)].flat_map(direction => {
+    vanishing.find(Scene(camera, noise_px: 0.0).edges(direction, 20).photo(), 100.0)
+  })
+
+  expect choose(points, [], true_lens, [true_lens], 5) == 0
+}
+
+test "an earlier reason for review stands, even if a direction is more upright" {
+  scene = Scene.room(Camera { pan: 10.0, tilt: 22.0 }).edges(climbing(110.0), 20)
+  expect vertical_of(scene) fails :leans_too_far
+  expect vertical_of(scene, 30) fails :too_few_verticals
 }
 
 test "verticals alone are believed up to 15 degrees, and a whole room up to 20" {

@@ -12,14 +12,14 @@ const visible_lean = 2.0
 table limits(kind: Kind) -> Limits {
   :plain          => Limits { rooms: 3000, leaning: 2, reviewed: 360 }
   :stairs         => Limits { rooms: 3000, leaning: 5, reviewed: 460 }
-  :sloped         => Limits { rooms: 2000, leaning: 8, reviewed: 675 }
-  :attic          => Limits { rooms: 2000, leaning: 2, reviewed: 695 }
+  :sloped         => Limits { rooms: 2000, leaning: 8, reviewed: 685 }
+  :attic          => Limits { rooms: 2000, leaning: 2, reviewed: 725 }
   :bare_attic     => Limits { rooms: 1000, leaning: 8, reviewed: 1000 }
   :leafy          => Limits { rooms: 200, leaning: 0, reviewed: 12 }
-  :mansard        => Limits { rooms: 2000, leaning: 1, reviewed: 630 }
-  :facing_slope   => Limits { rooms: 2000, leaning: 0, reviewed: 210 }
-  :sparse_mansard => Limits { rooms: 1000, leaning: 30, reviewed: 570 }
-  :sparse_facing  => Limits { rooms: 1000, leaning: 13, reviewed: 460 }
+  :mansard        => Limits { rooms: 2000, leaning: 1, reviewed: 655 }
+  :facing_slope   => Limits { rooms: 2000, leaning: 0, reviewed: 549 }
+  :sparse_mansard => Limits { rooms: 1000, leaning: 7, reviewed: 601 }
+  :sparse_facing  => Limits { rooms: 1000, leaning: 13, reviewed: 575 }
   :ridge_mansard  => Limits { rooms: 1000, leaning: 29, reviewed: 775 }
   :bare_mansard   => Limits { rooms: 1000, leaning: 30, reviewed: 1000 }
 }
