@@ -43,6 +43,42 @@ test "a bad line is reported in its place, and doesn't affect the others" with s
   })
 }
 
+fn empty_report(id: Str) -> Text {
+  identity = "[[1.000000000000,0.000000000000,0.000000000000],"
+    + "[0.000000000000,1.000000000000,0.000000000000],"
+    + "[0.000000000000,0.000000000000,1.000000000000]]"
+  `{"status":"review","id":"ID","transform":{"to_corrected":MATRIX,"to_original":MATRIX},`
+      .replace("MATRIX", identity)
+      .replace("ID", id)
+    + `"crop":{"left":0,"top":0,"right":40,"bottom":30},`
+    + `"vanishing_points":[],"reason":"too_few_verticals"}`
+}
+
+test "an id with half a surrogate pair is invalid, and the batch goes on" with scenarios {
+  lines = [
+    `{"id":"caf\udce9.jpg","width":40,"height":30,"segments":[]}`,
+    `{"id":"hall\ud83c","width":0,"height":30,"segments":[]}`,
+    `{"id":"\ud83c\udfe0 caf\ufffd.jpg","width":40,"height":30,"note":"\udce9","segments":[]}`,
+    `{"id":"shoots\\udce9.jpg","width":40.0,"height":30,"segments":[]}`,
+  ]
+
+  answers: List<Text> = [
+    `{"status":"invalid","line":1,"problem":"\"id\": must be valid Unicode"}`,
+    `{"status":"invalid","line":2,"problem":"\"id\": must be valid Unicode"}`,
+    empty_report("\u{1f3e0} caf\u{fffd}.jpg"),
+    empty_report(`shoots\\udce9.jpg`),
+  ]
+
+  with_tool(() => {
+    expect run_command("", input: lines.join("\n")) == CommandResult {
+      exit_code: 1,
+      stdout: answers.join("\n") + "\n",
+      stderr: "upright: line 1: \"id\": must be valid Unicode\n"
+        + "upright: line 2: \"id\": must be valid Unicode\n",
+    }
+  })
+}
+
 // Each photo's report is on the same line of the other file.
 const roofs: Str = embed "../test/roofs.jsonl"
 const roof_reports: Str = embed "../test/roof_reports.jsonl"
