@@ -46,3 +46,57 @@ test "a picture needs a size" {
 test "a line with no readable id is refused without one" {
   expect Photo.parse(each("nonsense", "[]", `{"id":7}`)) fails InvalidPhoto { id: none, .. }
 }
+
+// Pieces of an id, as JSON spells them and as they should be read. Half a pair reads as nothing.
+table Piece   | spelled: Str | text: Str {
+  high_half   | `\ud83c`     | ""
+  low_half    | `\uDFE0`     | ""
+  replacement | `\ufffd`     | "\u{fffd}"
+  unescaped   | "é\u{fffd}"  | "é\u{fffd}"
+  backslash   | `\\`         | `\`
+  quote       | `\"`         | `"`
+  hex_letters | "udce9"      | "udce9"
+}
+
+// Returns none if a half has no partner.
+fn meaning(pieces: [Piece]) -> Text? {
+  match pieces {
+    [] => ""
+    [:high_half, :low_half, ..] => "\u{1f3e0}" + (try meaning(pieces[2..]))
+    [:high_half | :low_half, ..] => none
+    [first, ..] => first.text + (try meaning(pieces[1..]))
+  }
+}
+
+// The first three make a photo, and the others each have a problem of their own.
+const other_fields = [
+  `"width":40,"height":30,"segments":[]`,
+  `"width":40.0,"height":30,"segments":[],"\udce9":{"id":"\udce9"}`,
+  `"width":40,"height":30,"segments":[],"note":1,"note":2`,
+  `"width":0,"height":30,"segments":[],"note":"\udce9"`,
+  `"width":40,"height":30,"segments":[],"focal_px":1`,
+  `"width":40,"height":30,"segments":[[0,0,99,99]]`,
+  `"width":40,"height":30,"segments":"\udce9"`,
+  `"width":40`,
+]
+
+test "an id is read exactly as it was given, or else is the line's problem" {
+  pieces = List.filled_by(each(0..=3), _ => each(Piece.all))
+  id_field = `"id":"` + pieces.map(piece => piece.spelled).join("") + `"`
+  for others in other_fields {
+    for line in ["\{{id_field},{others}}", "\{{others},{id_field}}"] {
+      if meaning(pieces) is some(id) {
+        expect id_read_from(line) == id
+      } else {
+        expect Photo.parse(line) fails InvalidPhoto {
+          id: none,
+          problem: `"id": must be valid Unicode`,
+        }
+      }
+    }
+  }
+}
+
+fn id_read_from(line: Str) -> Text? {
+  (Photo.parse(line) catch e { return e.id }).id
+}
