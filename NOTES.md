@@ -24,8 +24,6 @@
   Asking for a wider win over the next best fit stopped a third of those, for 2 more reviews in 100.
 - Should a stray count as a vertical if it happens to agree? It does, as nothing tells them apart. So
   about 2 in 100 rooms with four true verticals reach five with a floorboard, and are straightened.
-- Should an id that isn't valid Unicode be refused? Half a surrogate pair, such as `\udce9` from a
-  Latin-1 file name, is printed back as U+FFFD, so the report's id no longer matches the photo's.
 
 ## Rules that must always hold
 1. No segment supports two vanishing points.
@@ -35,6 +33,7 @@
 5. In a straightened photo it's the walls that stand straight, not a stair rail or a sloped ceiling.
 6. Every photo gets one answer, which is the same on every run and whatever else is in the batch.
 7. No photo is straightened if its listed points show a more upright direction, as README.md defines it.
+8. An id in an answer is exactly the id that its line gave.
 
 ## Other rules
 - The lens is taken to have no distortion, and its axis to pass through the picture's center.
@@ -42,6 +41,8 @@
 - A line is invalid if a side is over 100,000 pixels, if `focal_px` isn't 0.1 to 100 times the
   diagonal, or if a segment ends more than 2% of the diagonal outside the picture.
 - Blank lines and unknown fields are skipped, and ids needn't be unique.
+- A line that isn't JSON, or whose id is repeated or isn't a string, gets its usual problem, even if
+  the id has half a surrogate pair.
 - A segment supports the first vanishing point found that it aims at within 1.5°. At most 8 are found.
 - A point that luck could explain is dropped, and its segments support nothing. So a cluttered photo
   may need more verticals than `--min-verticals`, though fewer if they're long or aim precisely.

@@ -59,6 +59,9 @@ given, estimated or assumed. So a good room goes for review if its ceiling looks
 its walls.
 
 An invalid line has just its `line` number, the `problem`, and its `id` if that could be read.
+An id with half a surrogate pair, such as `\udce9` from a Latin-1 file name, can't be. Its problem is
+`"id": must be valid Unicode`, which comes before any in another field. A whole pair or a real U+FFFD
+is fine, and so is half a pair in an unknown field.
 
 ## What's proved and what's tested
 These are proved of every report that's made:

@@ -51,7 +51,24 @@ fn id_in(line: [u8]) -> Text? {
   document.at("id").as_text()
 }
 
+data WrittenId is Json { id: json.RawJson }
+
+// Half a surrogate pair would be read as U+FFFD, so this looks at the id as it was written. It
+// can't use `json.parse`, which refuses a line that repeats an unknown field, though that's still a
+// photo.
+fn id_has_half_a_pair(line: [u8]) -> Bool {
+  if not json.has_lone_surrogate(line) { return false }  // This saves reading most lines twice.
+
+  // A line that isn't JSON, or whose id isn't one string, has another problem to report.
+  written = json.decode<WrittenId>(line) catch _ { return false }
+  written.id.text().starts_with(`"`) and json.has_lone_surrogate(written.id.text())
+}
+
 pub fn Photo.parse(line: [u8]) -> Photo {
+  if id_has_half_a_pair(line) {
+    fail InvalidPhoto { id: none, problem: `"id": must be valid Unicode` }
+  }
+
   given = json.decode<PhotoLine>(line, accepts_non_finite: false) catch e {
     fail InvalidPhoto { id: id_in(line), problem: "{e}" }
   }

@@ -100,3 +100,13 @@ test "an id is read exactly as it was given, or else is the line's problem" {
 fn id_read_from(line: Str) -> Text? {
   (Photo.parse(line) catch e { return e.id }).id
 }
+
+test "half a pair isn't the problem if the line isn't JSON, or its id isn't one string" {
+  (line, problem) = each(
+    (`{"id":"\udce9","width":40`, "must be JSON, but ends too soon"),
+    (`{"id":["\udce9"]}`, `"id": must be a string`),
+    (`{"id":"\udce9","id":"a"}`, `"id": appears twice`),
+  )
+
+  expect Photo.parse(line) fails InvalidPhoto { id: none, problem: found } and found == problem
+}
