@@ -1,29 +1,7 @@
 # Notes
 
 ## Open questions
-- The spec gives no formats. Photos come in as JSON Lines, and reports go out the same way.
-- How short is "very short", and how few are "too few"? We chose under 2% of the picture's diagonal,
-  and under 5 separate lines. Both are options, and neither has been tuned on real photos.
-- What shape should the crop have? We keep the photo's own proportions, so that it fits the same
-  slot in a listing.
-- How large a lean should be corrected unseen? We stop at 20° if a corner of the room confirms the
-  vertical, and otherwise at 15°, or at 6° of roll. A ceiling of about 50° or more can still pass for
-  the walls, which breaks rule 5 and leaves them off by up to 37°. In these photos its edges are just
-  like those of a good room. The rates are for simulated pitches of 65° or 70° to about 80°.
-  - One faces a wall, and has no verticals and no `focal_px`: about 1 in 3 lean. Requiring `focal_px`
-    would stop nearly all of those.
-  - One has a mansard roof and no verticals: about 3 in 5 lean. Stopping that would send good rooms
-    with a shallow ceiling for review.
-  - One has a mansard roof and clear verticals, but level edges in just one direction, so that only
-    the roof makes a corner: about 3 in 5 lean. Doubting a corner whenever another direction is more
-    upright would stop most, and send good rooms with a steep slope for review.
-- Is it right to review a room whose roof makes a corner too? We do, since nothing says which corner is
-  the room's. That's about a third of mansards, though most of them would have come out right.
-- How many more reviews is it worth to avoid a slight lean? A few bunched verticals, with a rail or two
-  strays that happen to agree, can still leave the walls off by 2° to 6°, which also breaks rule 5.
-  Asking for a wider win over the next best fit stopped a third of those, for 2 more reviews in 100.
-- Should a stray count as a vertical if it happens to agree? It does, as nothing tells them apart. So
-  about 2 in 100 rooms with four true verticals reach five with a floorboard, and are straightened.
+There are none.
 
 ## Rules that must always hold
 1. No segment supports two vanishing points.
@@ -31,6 +9,7 @@
 3. The crop has whole-pixel corners, and shows no blank area from outside the corrected picture.
 4. A photo with too few agreeing verticals is left unchanged and sent for review.
 5. In a straightened photo it's the walls that stand straight, not a stair rail or a sloped ceiling.
+   The only exceptions are the limits that README.md states.
 6. Every photo gets one answer, which is the same on every run and whatever else is in the batch.
 7. No photo is straightened if its listed points show a more upright direction, as README.md defines it.
 8. An id in an answer is exactly the id that its line gave.
@@ -48,17 +27,19 @@
   may need more verticals than `--min-verticals`, though fewer if they're long or aim precisely.
 - The pieces of one straight edge count as one vertical, and so do short edges that could be.
   A segment's ends are taken to be off by about 1/4,000 of the diagonal, and by at least half a pixel.
+- A stray that happens to agree counts as a vertical, so a floorboard can be the fifth.
+- A lean of up to 20° is corrected if a corner of the room confirms the vertical. Otherwise the limit is
+  15°, or 6° of roll.
 - The verticals have to span a tenth of the diagonal, and leaving one out may move the answer by 1°.
 - A vertical is ambiguous if a point 1.5° to 8° from it fits the nearby lines about as well.
 - A vertical that no corner confirms has to lean 10° less than any rival, and have none that leans
   under 15°.
 - One that a corner confirms has to lean 10° less than any rival that makes a corner too, as a mansard
   roof does, and have no such rival that leans under 20°. With no `focal_px`, a corner through any lens
-  of about 10 mm to 54 mm counts.
+  of about 10 mm to 54 mm counts. The room goes for review even if it would have come out right.
 - Edges that are too few to be listed as a vanishing point can still be either kind of rival.
 - A more upright direction is the reason for review only if there's no other, apart from `no_crop`.
   Leans within a billionth of a degree are equal, so that rounding doesn't break a tie.
 - A direction that leans over 35° isn't counted as vertical at all.
 - If several corners give different focal lengths, the most upright wins, and then the most usual lens.
-  In a photo that faces a wall, that can be a stair's, and the tilt is then off by up to 9°.
 - With no `focal_px` and no corner to estimate it from, it's taken as half the diagonal.

@@ -80,12 +80,11 @@ These are proved of every report that's made:
   options.
 
 Those proofs use the program's own geometry, so these are only tested, against separate geometry:
-measuring a length, a lean or the angle between two directions, what counts as aiming at a point or as
-one line, and that the matrices stand that point upright.
-So are the tilt and roll (to half a degree, given `focal_px`), the focal length,
-that the two matrices undo each other (to a thousandth of a pixel or so, and 0.2 at the largest
-size), that the crop is the largest, reading and printing JSON, that each line is answered in order,
-and that odd input causes no crash.
+measuring a length, a lean or the angle between two points, what counts as aiming at a point or as one
+line, and that the matrices stand that point upright. So are the tilt and roll (to half a degree, given
+`focal_px`), the focal length, that the two matrices undo each other (to a thousandth of a pixel or so,
+and 0.2 at the largest size), that the crop is the largest, reading and printing JSON, that an id comes
+back exactly as it was given, that each line is answered in order, and that odd input causes no crash.
 
 Nothing proves that a good photo gets straightened, or that the chosen vertical is the walls', and
 sometimes it isn't. Both are measured on simulated rooms, and never on real photos. test/survey.stet
@@ -94,17 +93,29 @@ holds the rates down. These are from other seeds than it uses, with half of the 
 
 | Rooms | Verticals | Sent for review | Straightened, but the walls lean by 2° or more |
 |-|-|-|-|
-| Plain | 6 to 25 | 11% | 4 of 10,000 |
-| A stair along a side wall | 6 to 25 | 15% | 4 of 10,000 |
-| 400 more short strays | 25 | 4% | 0 of 1,000 |
-| A slope of 25° to 80° | 0 to 25 | 34% | 41 of 10,000 |
-| Rafters of 70° to 80° from a side wall | 6 to 15 | 35% | 11 of 10,000 |
-| The same rafters | 0 to 4 | 99% | 68 of 10,000 |
-| A mansard roof of 55° to 80°, over two clear walls | 15 to 25 | 32% | 3 of 10,000 |
-| The same roof | 5 to 10 | 60% | 255 of 10,000 |
-| Facing a wall, under a slope of 55° to 80° | 15 to 25 | 10% | 2 of 10,000 |
-| The same slope | 5 to 10 | 45% | 167 of 10,000 |
+| Plain | 6 to 25 | 12% | 6 of 10,000 |
+| A stair along a side wall | 6 to 25 | 15% | 3 of 10,000 |
+| 400 more short strays | 25 | 3% | 1 of 1,000 |
+| A slope of 25° to 80° | 0 to 25 | 35% | 46 of 10,000 |
+| Rafters of 70° to 80° from a side wall | 6 to 15 | 37% | 12 of 10,000 |
+| The same rafters | 0 to 4 | 99% | 71 of 10,000 |
+| A mansard roof of 55° to 80°, over two clear walls | 15 to 25 | 35% | 1 of 10,000 |
+| The same roof | 5 to 10 | 63% | 43 of 10,000 |
+| The same roof | 0 | 96% | 366 of 10,000 |
+| The same roof, with level edges only along its ridge | 15 to 25 | 77% | 284 of 10,000 |
+| Facing a wall, under a slope of 55° to 80° | 15 to 25 | 28% | 5 of 10,000 |
+| The same slope | 5 to 10 | 55% | 193 of 10,000 |
 
-A few kinds of photo do far worse, and NOTES.md lists them. These pictures are 1920×1080 or larger.
-At 1024×768 or less, with a detector that's off by 0.5 to 1 pixel, about a third of plain rooms go
-for review, and up to 1 in 100 lean.
+These pictures are 1920×1080 or larger. At 1024×768 or less, with a detector that's off by 0.5 to 1
+pixel, about a third of plain rooms go for review, and up to 1 in 100 lean.
+
+## Limits
+- A roof that looks more upright than the walls can still pass for them, even if there are clear
+  verticals. In the rooms above, that left the walls leaning by up to 37°.
+- Without `focal_px`, a steep slope that the camera faces can pass for the walls. Of such rooms with
+  no verticals, 18% lean without it, and 4% with it.
+- Without `focal_px`, a stair can set the estimated lens. The walls then stand straight, but the
+  reported tilt is off by up to 9°.
+- A few bunched verticals, with a rail or strays that happen to agree, can leave the walls leaning by
+  2° to 8°.
+- Duplicated segments, or hundreds of noisy verticals, may cause a needless review.
