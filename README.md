@@ -118,4 +118,5 @@ pixel, about a third of plain rooms go for review, and up to 1 in 100 lean.
   reported tilt is off by up to 9°.
 - A few bunched verticals, with a rail or strays that happen to agree, can leave the walls leaning by
   2° to 8°.
-- Duplicated segments, or hundreds of noisy verticals, may cause a needless review.
+- Duplicated segments, or hundreds of noisy verticals, may cause a needless review. So, rarely, may
+  clutter that happens to make a corner with a slope.
