@@ -5,20 +5,24 @@ There are none.
 
 ## Rules that must always hold
 1. No segment supports two vanishing points.
-2. A very short segment supports nothing.
+2. A very short segment supports nothing. Nor does an ignored one, and where that lies in the picture
+   makes no difference.
 3. The crop has whole-pixel corners, and shows no blank area from outside the corrected picture.
-4. A photo with too few agreeing verticals is left unchanged and sent for review.
+4. A photo with too few agreeing verticals is left unchanged and sent for review. If it has marks,
+   only they count, and three separate lines are enough.
 5. In a straightened photo it's the walls that stand straight, not a stair rail or a sloped ceiling.
-   The only exceptions are the limits that README.md states.
+   The only exceptions are the limits that README.md states, such as wrong marks that agree.
 6. Every photo gets one answer, which is the same on every run and whatever else is in the batch.
-7. No photo is straightened if its listed points show a more upright direction, as README.md defines it.
+7. No photo without marks is straightened if its listed points show a more upright direction, as
+   README.md defines it.
 8. An id in an answer is exactly the id that its line gave.
+9. If a photo with marks is straightened, every marked segment supports its vertical.
 
 ## Other rules
 - The lens is taken to have no distortion, and its axis to pass through the picture's center.
 - Only tilt and roll are undone. A wall that was shot at an angle stays at that angle.
 - A line is invalid if a side is over 100,000 pixels, if `focal_px` isn't 0.1 to 100 times the
-  diagonal, or if a segment ends more than 2% of the diagonal outside the picture.
+  diagonal, or if a segment ends more than 2% of the diagonal outside the picture, even an ignored one.
 - Blank lines and unknown fields are skipped, and ids needn't be unique.
 - A line that isn't JSON, or whose id is repeated or isn't a string, gets its usual problem, even if
   the id has half a surrogate pair.
@@ -27,6 +31,10 @@ There are none.
   may need more verticals than `--min-verticals`, though fewer if they're long or aim precisely.
 - The pieces of one straight edge count as one vertical, and so do short edges that could be.
   A segment's ends are taken to be off by about 1/4,000 of the diagonal, and by at least half a pixel.
+- If several corners give different focal lengths, the most upright wins, and then the most usual lens.
+- With no `focal_px` and no corner to estimate it from, it's taken as half the diagonal.
+
+### Without marks
 - A stray that happens to agree counts as a vertical, so a floorboard can be the fifth.
 - A lean of up to 20° is corrected if a corner of the room confirms the vertical. Otherwise the limit is
   15°, or 6° of roll.
@@ -41,5 +49,13 @@ There are none.
 - A more upright direction is the reason for review only if there's no other, apart from `no_crop`.
   Leans within a billionth of a degree are equal, so that rounding doesn't break a tie.
 - A direction that leans over 35° isn't counted as vertical at all.
-- If several corners give different focal lengths, the most upright wins, and then the most usual lens.
-- With no `focal_px` and no corner to estimate it from, it's taken as half the diagonal.
+
+### Marking and ignoring
+- In `plumb` and `ignore`, 2.0 is segment 2. A negative number or a fraction gets the same problem as a
+  number past the last segment. A value of another type is refused as it is in any field.
+- The marks' point is never dropped as luck.
+- It's the usual fit to the marks, if they all aim at that. Otherwise it's the best by least squares of
+  the points that they do all aim at, where a longer mark counts for more.
+- Marks that agree with under a millionth of a degree to spare may be taken to disagree.
+- Marks that span exactly a tenth of the diagonal, or lean by exactly 35°, pass however that's rounded.
+- Their lean is measured through the photo's one focal length, whether given, estimated or assumed.
