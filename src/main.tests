@@ -102,6 +102,23 @@ test "a room is straightened if nothing looks more upright than its walls" {
   expect_roof_report(each("steep-slope", "shallow-ceiling", "looking-down"))
 }
 
+// These are paired in the same way.
+const reviewed: Str = embed "../test/reviewed.jsonl"
+const reviewed_reports: Str = embed "../test/reviewed_reports.jsonl"
+
+fn expect_reviewed_report(id: Str, options: Str = "") {
+  index =
+    reviewed.lines().find_where(line => line.contains(json.quote(id))) else panic("no such photo")
+  with_tool(() => {
+    expect run_command(options, input: reviewed.lines()[index])
+      == CommandResult { stdout: "{reviewed_reports.lines()[index]}\n" }
+  })
+}
+
+test "ignoring the rafters settles an attic, if enough verticals are left" with scenarios {
+  expect_reviewed_report(each("no-rafters", "four-left"))
+}
+
 fn line_of(room: Photo) -> Text {
   segments = room.segments.map(each => [each.from.x, each.from.y, each.to.x, each.to.y])
   focal = if room.focal_px is some(focal_px) { `"focal_px":` + "{focal_px}," } else { "" }

@@ -21,7 +21,13 @@ pub data Segment { from: Vec2<F64>, to: Vec2<F64> }
 
 pub fn Segment.length(self) -> F64 { (@to - @from).length() }
 
-pub data Photo { id: Text, frame: Frame, focal_px: F64?, segments: List<Segment> }
+pub data Photo {
+  id: Text,
+  frame: Frame,
+  focal_px: F64?,
+  segments: List<Segment>,
+  ignore: Set<Size> = Set(),  // the segments that a reviewer left out
+}
 
 // Why a line of input isn't a photo. It has the photo's id if that much could be read.
 pub data InvalidPhoto { id: Text?, problem: Text }
@@ -32,6 +38,7 @@ data PhotoLine is Json {
   height: Side,
   focal_px: F64?,
   segments: List<[F64; 4]>,
+  ignore: List<F64> = [],
 }
 
 // Detectors overshoot the border a little. A point that's further out means that the segments
@@ -64,6 +71,20 @@ fn id_has_half_a_pair(line: [u8]) -> Bool {
   written.id.text().starts_with(`"`) and json.has_lone_surrogate(written.id.text())
 }
 
+// The numbers are read as floats, so that one too large for an Int is just past the last segment.
+fn PhotoLine.segment_numbers(self, field: Str, numbers: [F64]) -> List<Size> {
+  var indexes = List<Size>()
+  for position, number in numbers {
+    if not (0.0 <= number < F64(@segments.size) and number == number.floor()) {
+      fail InvalidPhoto { id: @id, problem: "\"{field}[{position}]\": is not a segment" }
+    }
+
+    indexes.push(number.to_int() else panic("it's below the list's size"))
+  }
+
+  indexes
+}
+
 pub fn Photo.parse(line: [u8]) -> Photo {
   if id_has_half_a_pair(line) {
     fail InvalidPhoto { id: none, problem: `"id": must be valid Unicode` }
@@ -87,5 +108,6 @@ pub fn Photo.parse(line: [u8]) -> Photo {
     }
   }
 
-  Photo { id: given.id, frame, focal_px: given.focal_px, segments }
+  ignore = given.segment_numbers("ignore", given.ignore)
+  Photo { id: given.id, frame, focal_px: given.focal_px, segments, ignore: Set.of(ignore) }
 }

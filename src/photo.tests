@@ -110,3 +110,22 @@ test "half a pair isn't the problem if the line isn't JSON, or its id isn't one 
 
   expect Photo.parse(line) fails InvalidPhoto { id: none, problem: found } and found == problem
 }
+
+const three_segments = `"segments":[[1,1,1,9],[8,1,8,9],[15,1,15,9]],`
+
+test "segments are listed by number, in any order, and null is an empty list" {
+  (listed, numbers) =
+    each(("[2,0,2.0]", Set.of<Size>([0, 2])), ("[]", Set<Size>()), ("null", Set<Size>()))
+  expect parse_with(three_segments + `"ignore":` + listed).ignore == numbers
+}
+
+test "a number that isn't a segment's is refused" {
+  number = each("3", "-1", "0.5", "99999999999999999999", "1e300")
+  expect problem_with(three_segments + `"ignore":` + "[2,2,{number},7]")
+    == `"ignore[2]": is not a segment`
+}
+
+test "anything but a list of numbers is refused" {
+  value = each("0", "true", `"0"`, `{}`, `["0"]`, `["NaN"]`, "[null]", "[true]", "[[0]]", "[1e999]")
+  expect problem_with(three_segments + `"ignore":` + value).starts_with(`"ignore`)
+}

@@ -98,10 +98,10 @@ pub fn estimate(photo: Photo, thresholds: Thresholds = Thresholds {}) -> Report 
 
   claim every each in result.vanishing_points { vanishing.is_rising(each.segments) }
 
-  // A very short segment supports nothing.
+  // A very short or ignored segment supports nothing.
   claim every each in result.vanishing_points {
     every index in each.segments {
-      vanishing.is_long(photo, index, thresholds.min_length_px(photo.frame))
+      vanishing.is_usable(photo, index, thresholds.min_length_px(photo.frame))
     }
   }
 

@@ -269,3 +269,22 @@ test "an edge's pieces are one line, whatever the picture's size" {
     expect points.all(point => point.lines.size <= posts)
   }
 }
+
+test "an ignored segment is treated like a very short one, wherever it lies" (
+  kind: Kind,
+  seed: u32,
+) {
+  photo = rooms.draw(kind, seed).photo
+  var rng = random.new(seed), ignore = Set<Size>()
+  var moved = copy photo.segments, shrunk = copy photo.segments
+  for index, segment in photo.segments {
+    if rng.below(4) != 0 { continue }
+    ignore.add(index)
+    moved[index] = photo.segments[rng.below(photo.segments.size)]
+    shrunk[index].to = segment.from
+  }
+
+  report = estimate(Photo { ..photo, ignore })
+  expect report == estimate(Photo { ..photo, segments: moved, ignore })
+  expect report == estimate(Photo { ..photo, segments: shrunk })
+}

@@ -59,8 +59,11 @@ pub spec fn is_rising(indexes: [Size]) -> Bool {
   }
 }
 
-pub spec fn is_long(photo: Photo, index: Int, min_length_px: F64) -> Bool {
-  0 <= index < photo.segments.size and photo.segments[index].length() >= min_length_px
+// The segment is neither very short nor ignored.
+pub spec fn is_usable(photo: Photo, index: Int, min_length_px: F64) -> Bool {
+  0 <= index < photo.segments.size
+    and photo.segments[index].length() >= min_length_px
+    and not photo.ignore.has(index)
 }
 
 pub spec fn is_listed(line: Edge, photo: Photo, indexes: [Size]) -> Bool {
@@ -82,16 +85,16 @@ pub spec fn are_witnesses(lines: [Edge], photo: Photo, indexes: [Size]) -> Bool 
     and every line in lines { is_listed(line, photo, indexes) }
 }
 
-fn long_segments(photo: Photo, min_length_px: F64) -> List<Size> {
+fn usable_segments(photo: Photo, min_length_px: F64) -> List<Size> {
   claim is_rising(result)
-  claim every index in result { is_long(photo, index, min_length_px) }
+  claim every index in result { is_usable(photo, index, min_length_px) }
 
-  var long = List<Size>()
+  var usable = List<Size>()
   for index, segment in photo.segments {
-    if segment.length() >= min_length_px { long.push(index) }
+    if segment.length() >= min_length_px and not photo.ignore.has(index) { usable.push(index) }
   }
 
-  long
+  usable
 }
 
 fn take_supporters(edit pool: List<Size>, photo: Photo, point: Point) -> List<Size> {
@@ -122,21 +125,21 @@ pub fn find(photo: Photo, min_length_px: F64) -> List<VanishingPoint> {
 
   claim every each in result { is_rising(each.segments) }
 
-  // A very short segment supports nothing.
+  // A very short or ignored segment supports nothing.
   claim every each in result {
-    every index in each.segments { is_long(photo, index, min_length_px) }
+    every index in each.segments { is_usable(photo, index, min_length_px) }
   }
 
   // A point's segments aim at it, and its lines are separate ones among them.
   claim every each in result { all_aim_at(each.point, photo, each.segments) }
   claim every each in result { are_witnesses(each.lines, photo, each.segments) }
 
-  var pool = long_segments(photo, min_length_px)
+  var pool = usable_segments(photo, min_length_px)
 
   // Every photo starts from the same seed, so its answer never depends on the rest of the batch.
   var rng = random.new(0), found = List<VanishingPoint>()
   for _ in 0..searches {
-    invariant every index in pool { is_long(photo, index, min_length_px) }
+    invariant every index in pool { is_usable(photo, index, min_length_px) }
     invariant every each in found {
       every index in pool { not each.segments.has(index) }
     }
@@ -161,5 +164,5 @@ pub fn leftovers(photo: Photo, min_length_px: F64, points: [VanishingPoint]) -> 
     for index in each.segments { is_taken[index] = true }
   }
 
-  searched(photo, long_segments(photo, min_length_px).filter(index => not is_taken[index]))
+  searched(photo, usable_segments(photo, min_length_px).filter(index => not is_taken[index]))
 }
