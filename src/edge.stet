@@ -23,7 +23,7 @@ const fit_steps = 8
 
 pub type Edge {
   pub readonly line: Vec3<F64>,  // scaled so that its x and y are a unit normal
-  middle: Vec2<F64>,
+  pub readonly middle: Vec2<F64>,
   pub readonly length: F64,
   noise: F64,  // how far its ends are typically misplaced
   blur: F64,   // how many radians its direction is off, if its ends are misplaced in opposite ways
@@ -48,7 +48,7 @@ pub fn Edge.new(segment: Segment, frame: Frame) -> Edge {
 pub fn Edge.meet(self, other: Edge) -> Point? { @line.cross(other.line).normalize() }
 
 // The way from the edge's middle to the point, times the point's z.
-fn Edge.run_to(self, point: Point) -> Vec2<F64> { point.xy() - @middle.scale(point.z) }
+pub fn Edge.run_to(self, point: Point) -> Vec2<F64> { point.xy() - @middle.scale(point.z) }
 
 fn Edge.reach(self, point: Point) -> F64 { @run_to(point).length() }
 
@@ -63,6 +63,18 @@ pub fn Edge.aims_at(self, point: Point) -> Bool {
   half_length = point.z * @length / 2.0
   off_line * off_line <= tolerance * tolerance * reach_squared
     and reach_squared > half_length * half_length
+}
+
+// About how far the point is from any that the edge aims at, times the point's z.
+pub fn Edge.shortfall(self, point: Point) -> F64 {
+  reach = @reach(point)
+  max(@line.dot(point).abs() - tolerance * reach, point.z.abs() * @length / 2.0 - reach)
+}
+
+// Whether the point is about as far from the edge's middle as its ends are.
+pub fn Edge.just_reaches(self, point: Point) -> Bool {
+  half_length = point.z.abs() * @length / 2.0
+  0.99 * half_length <= @reach(point) <= 1.01 * half_length
 }
 
 // How strongly the edge speaks for the point. A short edge's direction is blurred, so it counts
