@@ -26,6 +26,7 @@ pub data Photo {
   frame: Frame,
   focal_px: F64?,
   segments: List<Segment>,
+  plumb: List<Size> = [],     // the segments that a reviewer marked as vertical, in rising order
   ignore: Set<Size> = Set(),  // the segments that a reviewer left out
 }
 

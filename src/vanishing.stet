@@ -40,7 +40,7 @@ fn strongest_point(edges: [Edge], edit rng: random.Rng) -> Point? {
 
 pub fn edge_at(photo: Photo, index: Size) -> Edge { Edge(photo.segments[index], photo.frame) }
 
-fn longest_first(photo: Photo, indexes: [Size]) -> List<Edge> {
+pub fn longest_first(photo: Photo, indexes: [Size]) -> List<Edge> {
   claim result.size == indexes.size
   claim every each in result { is_listed(each, photo, indexes) }
 

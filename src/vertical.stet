@@ -7,7 +7,7 @@ import ./transform { Attitude }
 import ./vanishing { VanishingPoint }
 
 // A direction that leans by more degrees than this isn't even a candidate.
-const max_candidate_lean = 35.0
+pub const max_candidate_lean = 35.0
 
 // How many degrees of lean we'll correct. With more, the shot is deliberate or the edges are a
 // steep ceiling's, which is likelier if no corner of the room confirms them.
@@ -27,7 +27,7 @@ const same_direction = 5.0
 const same_lean = 1e-9
 
 // The verticals have to span this much of the picture's radius to show how they converge.
-const min_spread = 0.2
+pub const min_spread = 0.2
 
 // Leaving out any one line may move the vertical by this many degrees.
 const max_sway = 1.0
@@ -37,6 +37,8 @@ pub type MinVerticals = Int where it >= 3
 
 // Why a photo is sent for review.
 pub type Doubt =
+  | mark_too_short
+  | marks_disagree
   | too_few_verticals
   | verticals_too_close
   | rests_on_one_line
@@ -75,14 +77,17 @@ fn has_rival_corner(chosen: Point, points: [Point], possible_lenses: [Lens]) -> 
   })
 }
 
-// How far apart the lines pass the picture's center. Of five or more, the outer two are left out,
-// since they may be strays.
-fn spread(lines: [Edge]) -> F64 {
+// How far apart the lines pass the picture's center, with `strays` of them left out on each side.
+pub fn span(lines: [Edge], strays: Size = 0) -> F64 {
   offsets = lines
     .map(each => if each.line.x < 0.0 { each.line.z } else { -each.line.z })
     .sorted_by(offset => offset)
-  strays = if offsets.size >= 5 { 1 } else { 0 }
   offsets[offsets.size - 1 - strays] - offsets[strays]
+}
+
+// Of five or more lines, the outer two are left out, since they may be strays.
+fn spread(lines: [Edge]) -> F64 {
+  span(lines, strays: if lines.size >= 5 { 1 } else { 0 })
 }
 
 fn rests_on_one_line(found: VanishingPoint, camera_lens: Lens) -> Bool {

@@ -1,0 +1,33 @@
+// Settles the vertical from the edges that a reviewer marked as plumb, and from no others.
+import ./agreement
+import ./edge { Point }
+import ./lens { Lens }
+import ./photo { Photo }
+import ./vanishing
+import ./vertical { Doubt }
+
+// Two would hide a slip, since any two lines meet.
+const min_lines = 3
+
+// Marks that are exactly at a limit are within it, though rounding may take them this far past.
+const rounding = 1e-9
+
+// Returns the point that the marks agree on, or fails with the reason to doubt them.
+pub fn vertical_point(photo: Photo, min_length_px: F64) -> Point {
+  marks = photo.plumb
+  if not marks.all(index => photo.segments[index].length() >= min_length_px) {
+    fail Doubt.mark_too_short
+  }
+
+  edges = vanishing.longest_first(photo, marks)
+  point = agreement.common_point(edges) else fail Doubt.marks_disagree
+  lines = edge.separate_lines(edges)
+  if lines.size < min_lines { fail Doubt.too_few_verticals }
+  if vertical.span(lines) < vertical.min_spread - rounding { fail Doubt.verticals_too_close }
+  point
+}
+
+// This is judged later than the rest, since the lens may depend on the photo's other points.
+pub fn lean_too_far(point: Point, camera_lens: Lens) -> Bool {
+  lens.lean(camera_lens.direction(point)) > vertical.max_candidate_lean + rounding
+}
