@@ -38,20 +38,22 @@ fn squaring(a: Point, b: Point, c: Point) -> Lens? {
   }
 }
 
+// The most usual lens that makes a corner of `upright` and two of the others.
+fn estimate_with(upright: Point, others: [Point]) -> Lens? {
+  var lenses = List<Lens>()
+  for j, second in others {
+    lenses += others[..j].filter_map(third => squaring(upright, second, third))
+  }
+
+  lenses.min_by(each => (each.focal / typical.focal).ln().abs())
+}
+
 // Through the wrong lens, a slope can seem to make a corner too. So this prefers the corner with
 // the most upright edge, and then the most usual lens.
 fn estimate(points: [Point]) -> Lens? {
   upright_first = points.sorted_by(point => lens.lean(typical.direction(point)))
   for i, upright in upright_first {
-    others = upright_first[i + 1..]
-    var lenses = List<Lens>()
-    for j, second in others {
-      lenses += others[..j].filter_map(third => squaring(upright, second, third))
-    }
-
-    if lenses.min_by(each => (each.focal / typical.focal).ln().abs()) is some(usual) {
-      return usual
-    }
+    if estimate_with(upright, upright_first[i + 1..]) is some(usual) { return usual }
   }
 
   none
@@ -68,7 +70,9 @@ pub fn possible_lenses(photo: Photo) -> List<Lens> {
   List.filled_by(focal_steps + 1, step => Lens { focal: shortest_focal * ratio.pow(F64(step)) })
 }
 
+// If the photo has marks, the first point is theirs, and only a corner with that one counts.
 pub fn lens_for(photo: Photo, points: [Point]) -> (Lens, Source) {
   if given_lens(photo) is some(given) { return (given, :given) }
-  if estimate(points) is some(estimated) { (estimated, :estimated) } else { (typical, :assumed) }
+  found = if photo.has_marks() { estimate_with(points[0], points[1..]) } else { estimate(points) }
+  if found is some(estimated) { (estimated, :estimated) } else { (typical, :assumed) }
 }

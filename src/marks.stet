@@ -12,14 +12,15 @@ const min_lines = 3
 // Marks that are exactly at a limit are within it, though rounding may take them this far past.
 const rounding = 1e-9
 
-// Returns the point that the marks agree on, or fails with the reason to doubt them.
-pub fn vertical_point(photo: Photo, min_length_px: F64) -> Point {
-  marks = photo.plumb
-  if not marks.all(index => photo.segments[index].length() >= min_length_px) {
+// Returns the point that the marks agree on, or fails with the reason to doubt them. It's none
+// if there are no marks.
+pub fn vertical_point(photo: Photo, min_length_px: F64) -> Point? {
+  if not photo.has_marks() { return none }
+  if not photo.plumb.all(index => photo.segments[index].length() >= min_length_px) {
     fail Doubt.mark_too_short
   }
 
-  edges = vanishing.longest_first(photo, marks)
+  edges = vanishing.longest_first(photo, photo.plumb)
   point = agreement.common_point(edges) else fail Doubt.marks_disagree
   lines = edge.separate_lines(edges)
   if lines.size < min_lines { fail Doubt.too_few_verticals }

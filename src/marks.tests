@@ -48,7 +48,8 @@ test "marks may lean by exactly 35 degrees, and no more" {
   (degrees, too_far) = each((35.0, false), (-35.0, false), (35.001, true), (-35.001, true))
   camera = each(Camera { tilt: degrees }, Camera { roll: degrees })
   photo = all_marked(Scene(camera, each(1..=5), noise_px: 0.0).edges(plumb, 8).photo())
-  expect lean_too_far(vertical_point(photo, 100.0), Lens { focal: 0.8 }) == too_far
+  point = vertical_point(photo, 100.0) else panic("it has marks")
+  expect lean_too_far(point, Lens { focal: 0.8 }) == too_far
 }
 
 test "a listed point's segments never disagree" (kind: Kind, seed: u32) {

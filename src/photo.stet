@@ -30,6 +30,8 @@ pub data Photo {
   ignore: Set<Size> = Set(),  // the segments that a reviewer left out
 }
 
+pub fn Photo.has_marks(self) -> Bool { not @plumb.is_empty() }
+
 // Why a line of input isn't a photo. It has the photo's id if that much could be read.
 pub data InvalidPhoto { id: Text?, problem: Text }
 

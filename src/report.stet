@@ -5,9 +5,10 @@ import ./crop { Crop }
 import ./edge { Point }
 import ./focal
 import ./lens { Lens }
+import ./marks
 import ./photo { Frame, Photo }
 import ./transform { Attitude, Transform }
-import ./vanishing
+import ./vanishing { VanishingPoint }
 import ./vertical { Doubt, MinVerticals }
 
 // A percentage of the picture's diagonal. It can't be 0, since a dot has no direction.
@@ -41,6 +42,7 @@ pub data Support { point: [F64; 3], segments: List<Size> }
 
 pub data Report is Json {
   id: Text,
+  marked: Bool?,  // It's true or left out, and never false.
   verdict: Flat<Verdict>,
   transform: Transform,
   crop: Crop,
@@ -110,48 +112,58 @@ pub fn estimate(photo: Photo, thresholds: Thresholds = Thresholds {}) -> Report 
   claim result.crop.is_filled(result.transform.to_corrected, photo.frame)
 
   // The report has each point rounded. This is where they are exactly.
-  spec exact = vanishing.find(photo, thresholds.min_length_px(photo.frame))
-  spec used_lens = focal.lens_for(photo, exact.map(each => each.point)).0
+  spec least_px = thresholds.min_length_px(photo.frame)
+  spec exact =
+    vanishing.find(photo, least_px, marks.vertical_point(photo, least_px) catch _ { none })
+
+  // Every point is listed, unless a photo with marks is sent for review.
+  claim result.vanishing_points.size
+    == if photo.has_marks() and result.verdict.value is :review(_) { 0 } else { exact.size }
 
   // Every listed segment aims at the point that it's listed under.
-  claim result.vanishing_points.size == exact.size
   claim every i, each in result.vanishing_points {
     identical(each.point, in_pixels(exact[i].point, photo.frame))
       and vanishing.all_aim_at(exact[i].point, photo, each.segments)
   }
 
-  // Either enough separate lines agree on the vertical, and it's their point that is made upright,
-  // or the photo is left exactly as it was.
+  // Either it's the vertical's point that is made upright, or the photo is left exactly as it was.
   claim match result.verdict.value {
     :straightened(found) => {
+      used_lens = focal.lens_for(photo, exact.map(each => each.point)).0
       found.vertical < result.vanishing_points.size
-        and result.vanishing_points[found.vertical].segments.size >= thresholds.min_verticals
-        and exact[found.vertical].lines.size >= thresholds.min_verticals
-        and vanishing.are_witnesses(
-          exact[found.vertical].lines,
-          photo,
-          result.vanishing_points[found.vertical].segments,
-        )
         and result.straightens(found, exact[found.vertical].point, used_lens, photo.frame)
     }
     :review(_) => result.changes_nothing(photo.frame)
   }
 
-  // No photo is straightened if its listed points show a more upright direction.
-  claim if result.verdict.value is :straightened(found) {
+  // Without marks, enough separate lines have to agree on the vertical.
+  claim if not photo.has_marks() and result.verdict.value is :straightened(found) {
+    result.vanishing_points[found.vertical].segments.size >= thresholds.min_verticals
+      and exact[found.vertical].lines.size >= thresholds.min_verticals
+      and vanishing.are_witnesses(
+        exact[found.vertical].lines,
+        photo,
+        result.vanishing_points[found.vertical].segments,
+      )
+  }
+
+  // No photo without marks is straightened if its listed points show a more upright direction.
+  claim if not photo.has_marks() and result.verdict.value is :straightened(found) {
+    used_lens = focal.lens_for(photo, exact.map(each => each.point)).0
     vertical.is_most_upright(exact[found.vertical].point, exact, used_lens)
   }
 
   frame = photo.frame
-  points = vanishing.find(photo, thresholds.min_length_px(frame))
+  min_length_px = thresholds.min_length_px(frame)
+  marked = marks.vertical_point(photo, min_length_px) catch doubt {
+    return for_review(photo, [], doubt)
+  }
+
+  points = vanishing.find(photo, min_length_px, marked)
   supports =
     points.map(each => Support { point: in_pixels(each.point, frame), segments: each.segments })
   (camera_lens, focal_source) = focal.lens_for(photo, points.map(each => each.point))
-  leftovers = vanishing.leftovers(photo, thresholds.min_length_px(frame), points)
-  lenses = focal.possible_lenses(photo)
-  index = vertical.choose(
-    points, leftovers, camera_lens, lenses, thresholds.min_verticals,
-  ) catch doubt {
+  index = choose_vertical(photo, points, camera_lens, thresholds) catch doubt {
     return for_review(photo, supports, doubt)
   }
 
@@ -168,6 +180,7 @@ pub fn estimate(photo: Photo, thresholds: Thresholds = Thresholds {}) -> Report 
 
   Report {
     id: photo.id,
+    marked: marked_flag(photo),
     verdict: Flat { value: verdict },
     transform: straightening,
     crop: inside,
@@ -175,12 +188,34 @@ pub fn estimate(photo: Photo, thresholds: Thresholds = Thresholds {}) -> Report 
   }
 }
 
+// A reviewer's marks give the first point, and no other point can cast doubt on it.
+fn choose_vertical(
+  photo: Photo,
+  points: [VanishingPoint],
+  camera_lens: Lens,
+  thresholds: Thresholds,
+) -> Size {
+  if photo.has_marks() {
+    if marks.lean_too_far(points[0].point, camera_lens) { fail Doubt.leans_too_far }
+    return 0
+  }
+
+  leftovers = vanishing.leftovers(photo, thresholds.min_length_px(photo.frame), points)
+  lenses = focal.possible_lenses(photo)
+  vertical.choose(points, leftovers, camera_lens, lenses, thresholds.min_verticals)
+}
+
+fn marked_flag(photo: Photo) -> Bool? {
+  if photo.has_marks() { true } else { none }
+}
+
 fn for_review(photo: Photo, take vanishing_points: List<Support>, reason: Doubt) -> Report {
   Report {
     id: photo.id,
+    marked: marked_flag(photo),
     verdict: Flat { value: :review(Review { reason }) },
     transform: transform.unchanged,
     crop: crop.whole(photo.frame),
-    vanishing_points,
+    vanishing_points: if photo.has_marks() { [] } else { vanishing_points },
   }
 }

@@ -114,8 +114,9 @@ fn take_supporters(edit pool: List<Size>, photo: Photo, point: Point) -> List<Si
   supporters
 }
 
-// Returns the photo's vanishing points, in the order that they were found.
-pub fn find(photo: Photo, min_length_px: F64) -> List<VanishingPoint> {
+// Returns the photo's vanishing points, in the order that they were found. A `marked` point takes
+// the place of the first search, and is believed however few segments aim at it.
+pub fn find(photo: Photo, min_length_px: F64, marked: Point? = none) -> List<VanishingPoint> {
   // No segment supports two points, or is listed twice.
   claim every j in 0..result.size {
     every i in 0..j {
@@ -138,18 +139,19 @@ pub fn find(photo: Photo, min_length_px: F64) -> List<VanishingPoint> {
 
   // Every photo starts from the same seed, so its answer never depends on the rest of the batch.
   var rng = random.new(0), found = List<VanishingPoint>()
-  for _ in 0..searches {
+  for search in 0..searches {
     invariant every index in pool { is_usable(photo, index, min_length_px) }
     invariant every each in found {
       every index in pool { not each.segments.has(index) }
     }
 
     edges = searched(photo, pool)
-    point = strongest_point(edges, edit rng) else break
+    given = if search == 0 { marked } else { none }
+    point = given else strongest_point(edges, edit rng) else break
     segments = take_supporters(edit pool, photo, point)
 
     // A coincidence's edges stay out of the pool, or the next search would find it again.
-    if chance.is_coincidence(point, edges) { continue }
+    if given is none and chance.is_coincidence(point, edges) { continue }
     lines = edge.separate_lines(longest_first(photo, segments))
     found.push(VanishingPoint { point, segments, lines })
   }
