@@ -107,16 +107,60 @@ const reviewed: Str = embed "../test/reviewed.jsonl"
 const reviewed_reports: Str = embed "../test/reviewed_reports.jsonl"
 
 fn expect_reviewed_report(id: Str, options: Str = "") {
-  index =
-    reviewed.lines().find_where(line => line.contains(json.quote(id))) else panic("no such photo")
+  photos = reviewed.lines().filter(line => line.contains(json.quote(id)))
+  reports = reviewed_reports.lines().filter(line => line.contains(json.quote(id)))
   with_tool(() => {
-    expect run_command(options, input: reviewed.lines()[index])
-      == CommandResult { stdout: "{reviewed_reports.lines()[index]}\n" }
+    expect run_command(options, input: photos.join("\n"))
+      == CommandResult { stdout: reports.join("\n") + "\n" }
   })
 }
 
 test "ignoring the rafters settles an attic, if enough verticals are left" with scenarios {
   expect_reviewed_report(each("no-rafters", "four-left"))
+}
+
+test "marking three of its walls' edges settles an attic that went for review" with scenarios {
+  expect_reviewed_report("attic")
+}
+
+test "three marks are enough, whatever --min-verticals says" with scenarios {
+  expect_reviewed_report("bare", "--min-verticals 8")
+}
+
+test "marks are believed up to a lean of 35 degrees" with scenarios {
+  expect_reviewed_report(each("stairwell", "steeper"))
+}
+
+test "only a corner with the marked vertical gives the focal length" with scenarios {
+  expect_reviewed_report(each("corner", "roof-corner"))
+}
+
+test "marks that disagree, are too few or are too close go for review" with scenarios {
+  expect_reviewed_report(each("rafter-marked", "two-lines", "one-door"))
+}
+
+test "--min-length applies to marks" with scenarios {
+  expect_reviewed_report(each("short-mark", "short-and-alone", "long-marks"), "--min-length 27")
+}
+
+test "a wrong number comes after other problems, plumb's first, and then one in both lists"
+    with scenarios {
+  posts = `"segments":[[10,10,10,90],[80,10,80,90],[150,10,150,90]]`
+  (fields, problem) = each(
+    (`"ignore":[7],"plumb":[0,3,4],` + posts, `"plumb[1]": is not a segment`),
+    (`"plumb":[0],"ignore":[0,3],` + posts, `"ignore[1]": is not a segment`),
+    (`"plumb":[0,1],"ignore":[2,1,0],` + posts, `"ignore[1]": is also in "plumb"`),
+    (`"plumb":[5],` + `"segments":[[0,0,900,0]]`, `"segments[0]": is outside the picture`),
+  )
+
+  with_tool(() => {
+    expect run_command("", input: `{"id":"a","width":160,"height":120,` + fields + "}")
+      == CommandResult {
+        exit_code: 1,
+        stdout: `{"id":"a","status":"invalid","line":1,"problem":` + json.quote(problem) + "}\n",
+        stderr: "upright: line 1: {problem}\n",
+      }
+  })
 }
 
 fn line_of(room: Photo) -> Text {
@@ -178,7 +222,8 @@ test "a wrong option or a missing file exits with 2, and no input is fine" with 
 }
 
 test "a damaged line is refused or answered, and never crashes" (position: u16, new_byte: u8?) {
-  var line = copy examples.lines()[0].bytes
+  fields = each(`"segments"`, `"plumb":[0,2,5],"ignore":[6],"segments"`)
+  var line = examples.lines()[0].replace(`"segments"`, fields).into_bytes()
   index = Int(position) % line.size
   if new_byte is some(byte) { line[index] = byte } else { line.truncate(index) }
   _ = report.estimate(Photo.parse(line) catch _ { return })

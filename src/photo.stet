@@ -41,6 +41,7 @@ data PhotoLine is Json {
   height: Side,
   focal_px: F64?,
   segments: List<[F64; 4]>,
+  plumb: List<F64> = [],
   ignore: List<F64> = [],
 }
 
@@ -111,6 +112,12 @@ pub fn Photo.parse(line: [u8]) -> Photo {
     }
   }
 
+  marks = Set.of(given.segment_numbers("plumb", given.plumb))
   ignore = given.segment_numbers("ignore", given.ignore)
-  Photo { id: given.id, frame, focal_px: given.focal_px, segments, ignore: Set.of(ignore) }
+  if ignore.find_where(index => marks.has(index)) is some(position) {
+    fail InvalidPhoto { id: given.id, problem: "\"ignore[{position}]\": is also in \"plumb\"" }
+  }
+
+  plumb = marks.keys().sorted()
+  Photo { id: given.id, frame, focal_px: given.focal_px, segments, plumb, ignore: Set.of(ignore) }
 }

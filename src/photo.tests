@@ -117,15 +117,18 @@ test "segments are listed by number, in any order, and null is an empty list" {
   (listed, numbers) =
     each(("[2,0,2.0]", Set.of<Size>([0, 2])), ("[]", Set<Size>()), ("null", Set<Size>()))
   expect parse_with(three_segments + `"ignore":` + listed).ignore == numbers
+  expect parse_with(three_segments + `"plumb":` + listed).plumb == numbers.keys()
 }
 
 test "a number that isn't a segment's is refused" {
   number = each("3", "-1", "0.5", "99999999999999999999", "1e300")
-  expect problem_with(three_segments + `"ignore":` + "[2,2,{number},7]")
-    == `"ignore[2]": is not a segment`
+  field = each("plumb", "ignore")
+  expect problem_with(three_segments + "\"{field}\":[2,2,{number},7]")
+    == "\"{field}[2]\": is not a segment"
 }
 
 test "anything but a list of numbers is refused" {
   value = each("0", "true", `"0"`, `{}`, `["0"]`, `["NaN"]`, "[null]", "[true]", "[[0]]", "[1e999]")
-  expect problem_with(three_segments + `"ignore":` + value).starts_with(`"ignore`)
+  field = each("plumb", "ignore")
+  expect problem_with(three_segments + "\"{field}\":{value}").starts_with("\"{field}")
 }
