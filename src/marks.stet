@@ -15,6 +15,12 @@ const rounding = 1e-9
 // Returns the point that the marks agree on, or fails with the reason to doubt them. It's none
 // if there are no marks.
 pub fn vertical_point(photo: Photo, min_length_px: F64) -> Point? {
+  claim (succeeds and result is none) == not photo.has_marks()
+  claim if succeeds and result is some(point) {
+    vanishing.all_aim_at(point, photo, photo.plumb)
+      and every index in photo.plumb { vanishing.is_usable(photo, index, min_length_px) }
+  }
+
   if not photo.has_marks() { return none }
   if not photo.plumb.all(index => photo.segments[index].length() >= min_length_px) {
     fail Doubt.mark_too_short

@@ -28,7 +28,7 @@ pub data Photo {
   segments: List<Segment>,
   plumb: List<Size> = [],     // the segments that a reviewer marked as vertical, in rising order
   ignore: Set<Size> = Set(),  // the segments that a reviewer left out
-}
+} where every index in plumb { index < segments.size and not ignore.has(index) }
 
 pub fn Photo.has_marks(self) -> Bool { not @plumb.is_empty() }
 

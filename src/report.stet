@@ -90,6 +90,7 @@ fn in_pixels(point: Point, frame: Frame) -> [F64; 3] {
 
 pub fn estimate(photo: Photo, thresholds: Thresholds = Thresholds {}) -> Report {
   claim result.id == photo.id
+  claim if photo.has_marks() { result.marked == true } else { result.marked is none }
 
   // No segment supports two vanishing points, or is listed twice.
   claim every j, later in result.vanishing_points {
@@ -113,8 +114,8 @@ pub fn estimate(photo: Photo, thresholds: Thresholds = Thresholds {}) -> Report 
 
   // The report has each point rounded. This is where they are exactly.
   spec least_px = thresholds.min_length_px(photo.frame)
-  spec exact =
-    vanishing.find(photo, least_px, marks.vertical_point(photo, least_px) catch _ { none })
+  spec marks_point = marks.vertical_point(photo, least_px) catch _ { none }
+  spec exact = vanishing.find(photo, least_px, marks_point)
 
   // Every point is listed, unless a photo with marks is sent for review.
   claim result.vanishing_points.size
@@ -134,6 +135,20 @@ pub fn estimate(photo: Photo, thresholds: Thresholds = Thresholds {}) -> Report 
         and result.straightens(found, exact[found.vertical].point, used_lens, photo.frame)
     }
     :review(_) => result.changes_nothing(photo.frame)
+  }
+
+  // With marks, the vertical is their own point, and every one of them supports it.
+  claim if photo.has_marks() and result.verdict.value is :straightened(found) {
+    found.vertical == 0
+      and marks_point is some(point)
+      and identical(exact[0].point, point)
+      and every index in photo.plumb { result.vanishing_points[0].segments.has(index) }
+  }
+
+  // They have to lie on three separate lines.
+  claim if photo.has_marks() and result.verdict.value is :straightened(_) {
+    lines = edge.separate_lines(vanishing.longest_first(photo, photo.plumb))
+    lines.size >= 3 and vanishing.are_witnesses(lines, photo, photo.plumb)
   }
 
   // Without marks, enough separate lines have to agree on the vertical.

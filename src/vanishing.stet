@@ -43,6 +43,7 @@ pub fn edge_at(photo: Photo, index: Size) -> Edge { Edge(photo.segments[index], 
 pub fn longest_first(photo: Photo, indexes: [Size]) -> List<Edge> {
   claim result.size == indexes.size
   claim every each in result { is_listed(each, photo, indexes) }
+  claim every index in indexes { edge.is_among(edge_at(photo, index), result) }
 
   indexes.map(index => edge_at(photo, index)).sorted_by(each => -each.length)
 }
@@ -85,9 +86,25 @@ pub spec fn are_witnesses(lines: [Edge], photo: Photo, indexes: [Size]) -> Bool 
     and every line in lines { is_listed(line, photo, indexes) }
 }
 
+pub spec fn starts_with_all_of(
+  found: [VanishingPoint],
+  point: Point,
+  photo: Photo,
+  min_length_px: F64,
+) -> Bool {
+  found.size > 0 and identical(found[0].point, point) and every index in 0..photo.segments.size {
+    if is_usable(photo, index, min_length_px) and edge_at(photo, index).aims_at(point) {
+      found[0].segments.has(index)
+    }
+  }
+}
+
 fn usable_segments(photo: Photo, min_length_px: F64) -> List<Size> {
   claim is_rising(result)
   claim every index in result { is_usable(photo, index, min_length_px) }
+  claim every index in 0..photo.segments.size {
+    if is_usable(photo, index, min_length_px) { result.has(index) }
+  }
 
   var usable = List<Size>()
   for index, segment in photo.segments {
@@ -104,6 +121,9 @@ fn take_supporters(edit pool: List<Size>, photo: Photo, point: Point) -> List<Si
   claim is_rising(result) and is_rising(pool)
   claim every index in result { (old pool).has(index) }
   claim every index in pool { (old pool).has(index) and not result.has(index) }
+  claim every index in old pool {
+    if edge_at(photo, index).aims_at(point) { result.has(index) }
+  }
 
   var supporters = List<Size>(), others = List<Size>()
   for index in pool {
@@ -135,6 +155,9 @@ pub fn find(photo: Photo, min_length_px: F64, marked: Point? = none) -> List<Van
   claim every each in result { all_aim_at(each.point, photo, each.segments) }
   claim every each in result { are_witnesses(each.lines, photo, each.segments) }
 
+  // A marked point comes first, with every usable segment that aims at it.
+  claim if marked is some(point) { starts_with_all_of(result, point, photo, min_length_px) }
+
   var pool = usable_segments(photo, min_length_px)
 
   // Every photo starts from the same seed, so its answer never depends on the rest of the batch.
@@ -143,6 +166,12 @@ pub fn find(photo: Photo, min_length_px: F64, marked: Point? = none) -> List<Van
     invariant every index in pool { is_usable(photo, index, min_length_px) }
     invariant every each in found {
       every index in pool { not each.segments.has(index) }
+    }
+
+    invariant if search == 0 {
+      found.is_empty() and pool == usable_segments(photo, min_length_px)
+    } else if marked is some(first) {
+      starts_with_all_of(found, first, photo, min_length_px)
     }
 
     edges = searched(photo, pool)
