@@ -3,27 +3,53 @@ import vectors { Vec2, Vec3, vec2, vec3 }
 import ./photo { Segment }
 import ./rooms { Kind, Room }
 import ./scene { Camera, Scene, across, ahead, climbing, plumb, warp }
+import ./second_look
 
 type Pan = Int where -45 <= it <= 45
 type Tilt = Int where -18 <= it <= 18
 type Roll = Int where -8 <= it <= 8
 type Pitch = Int where 25 <= it <= 70
 
-test "a cluttered room with a slope is straightened, unless it shows a more upright direction" (
+// Whether the edges that support nothing hint at a direction other than the walls', which makes a
+// corner with the slope and another listed point.
+fn has_faint_corner(photo: Photo, camera: Camera, slope: Vec3<F64>) -> Bool {
+  true_lens = Lens { focal: camera.focal_px / camera.frame.radius() }
+  points = vanishing.find(photo, 100.0)
+  leftovers = vanishing.leftovers(photo, 100.0, points)
+  faint =
+    true_lens.direction(second_look.faint_upright(leftovers, 35.0, true_lens) else return false)
+  listed = points.map(each => true_lens.direction(each.point))
+  sloped = listed.min_by(each => degrees_apart(each, camera.sees(slope))) else return false
+  degrees_apart(faint, camera.sees(plumb)) > 5.0 and listed.any(third => {
+    [(faint, sloped), (faint, third), (sloped, third)].all(((a, b)) => degrees_apart(a, b) >= 87.0)
+  })
+}
+
+test "a cluttered room with a slope is straightened, unless it shows a rival to its walls" (
   pan: Pan,
   tilt: Tilt,
   roll: Roll,
   pitch: Pitch,
   seed: u16,
 ) {
-  camera = Camera { pan: F64(pan), tilt: F64(tilt), roll: F64(roll) }
-  report = estimate(Scene.room(camera, seed).edges(climbing(F64(pitch)), 30).clutter(20).photo())
+  check_cluttered_room(Camera { pan: F64(pan), tilt: F64(tilt), roll: F64(roll) }, pitch, seed)
+}
+
+test "clutter that makes a corner with a slope may cause a needless review" {
+  check_cluttered_room(Camera { pan: 31.0, tilt: 5.0, roll: 4.0 }, 25, 2)
+}
+
+fn check_cluttered_room(camera: Camera, pitch: Pitch, seed: u16) {
+  slope = climbing(F64(pitch))
+  photo = Scene.room(camera, seed).edges(slope, 30).clutter(20).photo()
+  report = estimate(photo)
   :straightened(found) = report.verdict.value else {
     listed = printed_directions(report, camera.frame, camera.focal_px)
     walls = listed.min_by(each => degrees_apart(each, camera.sees(plumb))) else panic("no points")
     expect report.verdict.value == :review(Review { reason: :ambiguous_vertical })
     expect degrees_apart(walls, camera.sees(plumb)) < 0.5
     expect shows_more_upright(listed, walls, -printing_error)
+      or has_faint_corner(photo, camera, slope)
     return
   }
 
