@@ -3,9 +3,9 @@
 set -eu
 
 # Prints $1 photos with $2 segments each. Half are level, and half meet 20,000 pixels above the
-# center, so the tilt is atan(2000 / 20000), or 5.71 degrees.
+# center, so the tilt is atan(2000 / 20000), or 5.71 degrees. Those are marked if $3 is 1.
 photos() {
-  awk -v photos="$1" -v segments="$2" 'BEGIN {
+  awk -v photos="$1" -v segments="$2" -v marked="${3:-0}" 'BEGIN {
     for (photo = 0; photo < photos; photo++) {
       printf "{\"id\":\"%d\",\"width\":4000,\"height\":3000,\"focal_px\":2000,\"segments\":[", photo
       for (segment = 0; segment < segments; segment++) {
@@ -15,13 +15,17 @@ photos() {
         to_y = segment % 2 ? y : y - (18500 + y) / 50
         printf "%s[%.3f,%.3f,%.3f,%.3f]", segment ? "," : "", x, y, to_x, to_y
       }
+      if (marked) {
+        printf "],\"plumb\":[0"
+        for (segment = 2; segment < segments; segment += 2) printf ",%d", segment
+      }
       print "]}"
     }
   }'
 }
 
 expect_all_straightened() {
-  photos "$1" "$2" > in
+  photos "$@" > in
   "$PROGRAM" in > out
   count=$(grep -c '"tilt_degrees":5.71,"roll_degrees":0,' out || true)
   [ "$count" = "$1" ] || { echo "only $count of $1 photos have the right tilt"; exit 1; }
@@ -29,3 +33,4 @@ expect_all_straightened() {
 
 expect_all_straightened 5000 300
 expect_all_straightened 1 1000000
+expect_all_straightened 1 1000000 1
