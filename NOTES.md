@@ -1,7 +1,10 @@
 # Notes
 
 ## Open questions
-There are none.
+- May the cluttered-room test allow more, so that a long run always passes? About 7 rooms in 100,000
+  still fail it. Six lean by 0.50° to 0.58° from noise or strays, as with pan 0, tilt 3, roll -3,
+  pitch 25 and seed 18307. One gets a needless `too_few_verticals`: pan 44, tilt -3, roll -3, pitch 42
+  and seed 32538. Those answers may not change, and neither is the review that the test may allow.
 
 ## Rules that must always hold
 1. No segment supports two vanishing points.

@@ -10,18 +10,26 @@ type Tilt = Int where -18 <= it <= 18
 type Roll = Int where -8 <= it <= 8
 type Pitch = Int where 25 <= it <= 70
 
-// Whether the edges that support nothing hint at a direction other than the walls', which makes a
-// corner with the slope and another listed point.
-fn has_faint_corner(photo: Photo, camera: Camera, slope: Vec3<F64>) -> Bool {
+// Whether the clutter gives a direction other than the walls', which makes a corner with the slope
+// and another listed point. It's faint, or else a listed point whose segments are mostly clutter,
+// which starts at segment 100.
+fn has_clutter_corner(photo: Photo, camera: Camera, slope: Vec3<F64>) -> Bool {
   true_lens = Lens { focal: camera.focal_px / camera.frame.radius() }
   points = vanishing.find(photo, 100.0)
   leftovers = vanishing.leftovers(photo, 100.0, points)
-  faint =
-    true_lens.direction(second_look.faint_upright(leftovers, 35.0, true_lens) else return false)
+  var lucky = points
+    .filter(each => 2 * each.segments.count(index => index >= 100) > each.segments.size)
+    .map(each => each.point)
+  if second_look.faint_upright(leftovers, 35.0, true_lens) is some(faint) { lucky.push(faint) }
+
   listed = points.map(each => true_lens.direction(each.point))
   sloped = listed.min_by(each => degrees_apart(each, camera.sees(slope))) else return false
-  degrees_apart(faint, camera.sees(plumb)) > 5.0 and listed.any(third => {
-    [(faint, sloped), (faint, third), (sloped, third)].all(((a, b)) => degrees_apart(a, b) >= 87.0)
+  lucky.map(point => true_lens.direction(point)).any(rival => {
+    degrees_apart(rival, camera.sees(plumb)) > 5.0 and listed.any(third => {
+      [(rival, sloped), (rival, third), (sloped, third)].all(
+        ((a, b)) => degrees_apart(a, b) >= 87.0
+      )
+    })
   })
 }
 
@@ -37,6 +45,7 @@ test "a cluttered room with a slope is straightened, unless it shows a rival to 
 
 test "clutter that makes a corner with a slope may cause a needless review" {
   check_cluttered_room(Camera { pan: 31.0, tilt: 5.0, roll: 4.0 }, 25, 2)
+  check_cluttered_room(Camera { pan: 7.0, tilt: 14.0, roll: 1.0 }, 33, 2540)
 }
 
 fn check_cluttered_room(camera: Camera, pitch: Pitch, seed: u16) {
@@ -49,7 +58,7 @@ fn check_cluttered_room(camera: Camera, pitch: Pitch, seed: u16) {
     expect report.verdict.value == :review(Review { reason: :ambiguous_vertical })
     expect degrees_apart(walls, camera.sees(plumb)) < 0.5
     expect shows_more_upright(listed, walls, -printing_error)
-      or has_faint_corner(photo, camera, slope)
+      or has_clutter_corner(photo, camera, slope)
     return
   }
 
