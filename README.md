@@ -9,7 +9,7 @@ rails and sloped ceilings, and reports the camera's tilt and roll, a transform a
     tmp/main --min-length 3 --min-verticals 8 < examples/photos.jsonl
 
 `--min-length` ignores segments under that percentage of the picture's diagonal (2 by default).
-`--min-verticals` sends a photo for review if fewer separate lines agree (5 by default).
+`--min-verticals` sends a photo without marks for review if fewer separate lines agree (5 by default).
 
 It exits with 0 even if photos need review, with 1 if a line was invalid, with 2 for a wrong option
 or unreadable input, and with 101 if its output couldn't be written. 5,000 photos of 300 segments
@@ -22,12 +22,15 @@ steep ceiling is less likely to pass for the walls.
 
     {"id":"stairs","width":800,"height":600,"focal_px":500,"segments":[[40,500,76,80],[160,500,184,80]]}
 
+A reviewer may add `plumb` and `ignore`, to [settle a photo](#settling-a-photo).
+
 ## Output
 Each photo gets one line of JSON, in the same order.
 
 | Field | Meaning |
 |-|-|
 | `id`, `status` | The status is `straightened`, `review` or `invalid`. |
+| `marked` | It's `true` if the photo has marks, and is otherwise left out. |
 | `transform` | `to_corrected` and its inverse `to_original`, each a 3×3 matrix by rows. Multiply it by the column (x, y, 1), and divide by the third part. The corrected picture has a canvas of the original's size. |
 | `crop` | `left`, `top`, `right` and `bottom` in the corrected picture. It's `right - left` pixels wide, and is the largest with the photo's proportions, rounded inward. |
 | `vanishing_points` | Each has a `point`, which is `[x, y, 1]` in the original or `[dx, dy, 0]` at infinity, and the `segments` that support it, counted from 0. |
@@ -44,6 +47,7 @@ A photo for review has identity matrices, the whole picture as its crop, and a `
 
 | Reason | Meaning |
 |-|-|
+| `mark_too_short`, `marks_disagree` | Only a photo with marks gets these. See below. |
 | `too_few_verticals` | Too few agree, or no more than clutter could explain. |
 | `verticals_too_close` | They're bunched in a narrow strip. |
 | `rests_on_one_line` | Leaving out one of them changes the answer. |
@@ -51,7 +55,7 @@ A photo for review has identity matrices, the whole picture as its crop, and a `
 | `leans_too_far` | It's a deliberate angle, a steep ceiling or rafters. |
 | `no_crop` | The picture is too small to crop. |
 
-Even if a corner of the room confirms the vertical, it's `ambiguous_vertical` when the listed points
+Without marks, even a vertical that a corner confirms is `ambiguous_vertical` when the listed points
 show a more upright direction, which is one that's over 5° from it and leans less. An equal lean isn't
 less. Each listed point is a direction, and so is the one that's square to any two of them that are
 within 3° of square to each other. All are measured through the photo's one focal length, whether
@@ -63,19 +67,57 @@ An id with half a surrogate pair, such as `\udce9` from a Latin-1 file name, can
 `"id": must be valid Unicode`, which comes before any in another field. A whole pair or a real U+FFFD
 is fine, and so is half a pair in an unknown field.
 
+## Settling a photo
+A reviewer who can see which edges are the walls' can add two fields to the line, and run it again.
+`plumb` marks segments that are truly vertical, and `ignore` leaves segments out. Each lists them by
+number, from 0. Order and repeats don't matter, and `null` or `[]` is the same as no field. Any other
+value makes the line invalid, and so does a segment that's in both lists.
+
+`tmp/main examples/attic.jsonl` answers one attic twice. At first its rafters could be the walls:
+
+    {"id":"attic","width":160,"height":120,"focal_px":100,"segments":[…]}
+    {"status":"review","id":"attic",…,"reason":"ambiguous_vertical"}
+
+With three of the walls' edges marked, it's straightened:
+
+    {"id":"attic","width":160,"height":120,"focal_px":100,"plumb":[0,2,5],"segments":[…]}
+    {"status":"straightened","id":"attic","marked":true,…,"tilt_degrees":10.67,"roll_degrees":-2.59,…}
+
+Leaving out the rafters, with `"ignore":[6,7,8,9,10,11,12,13]`, would settle it too. An ignored segment
+is treated like a very short one, and without marks all the usual rules still apply.
+
+The marks alone set the vertical. They outrank a more upright direction, a rival corner and any clutter,
+so **wrong marks that agree are believed**: mark three rafters, and it's the rafters that stand straight.
+Their point is listed first, with every segment that aims at it and is neither ignored nor very short.
+Up to seven more follow. Without `focal_px`, only a corner that includes it can give the focal length.
+
+A photo with marks goes for review only for the first of these that applies, and then lists no points:
+
+| Reason | Meaning |
+|-|-|
+| `mark_too_short` | A mark is under the least length. |
+| `marks_disagree` | There's no point that they all aim at, within 1.5°. A listed point's segments always agree. |
+| `too_few_verticals` | They lie on fewer than three separate lines, whatever `--min-verticals` says. |
+| `verticals_too_close` | They span under a tenth of the diagonal. |
+| `leans_too_far` | Their direction leans over 35°. |
+| `no_crop` | The picture is too small to crop. |
+
 ## What's proved and what's tested
 These are proved of every report that's made:
-- No segment supports two vanishing points or is listed twice, and one under the least length
-  supports none. Each listed segment aims at its point, before that's rounded for printing.
+- No segment supports two vanishing points or is listed twice, and one that's ignored or under the
+  least length supports none. Each listed segment aims at its point, before that's rounded for printing.
 - The crop has whole-pixel corners, isn't empty and is on the canvas. `to_original` takes every point
   of it to a point inside the photo, and `to_corrected` brings some point of the photo to every point
   of it. A straightened photo's four crop corners are checked on every call, against both matrices,
   in exact arithmetic on their printed digits. The proof shows that this is enough.
-- A straightened photo's vertical lists at least `--min-verticals` segments that lie on separate
-  lines, and its matrices, tilt and roll are worked out from that point. Any other photo is sent for
-  review, with identity matrices and nothing cropped.
-- No photo is straightened if its listed points, before they're rounded for printing, show a more
+- A straightened photo's matrices, tilt and roll are worked out from its vertical's point. Any other
+  photo is sent for review, with identity matrices and nothing cropped.
+- A photo without marks is straightened only if its vertical lists at least `--min-verticals` segments
+  that lie on separate lines, and its listed points, before they're rounded for printing, show no more
   upright direction.
+- If a photo with marks is straightened, its vertical is listed first, every mark supports it, and three
+  of them lie on separate lines. That they all aim at it is checked on every call. If it goes for review,
+  it lists no points. A report is `marked` just when its photo has marks.
 - Answering a line of input prints exactly once. A photo's report depends only on its line and the
   options.
 
@@ -85,6 +127,10 @@ line, and that the matrices stand that point upright. So are the tilt and roll (
 `focal_px`), the focal length, that the two matrices undo each other (to a thousandth of a pixel or so,
 and 0.2 at the largest size), that the crop is the largest, reading and printing JSON, that an id comes
 back exactly as it was given, that each line is answered in order, and that odd input causes no crash.
+
+For marks, it's only tested that a point is found whenever they all aim at one, that it fits them closely
+and no other segment moves it, and that a review gives the right reason. It's also only tested that where
+an ignored segment lies makes no difference.
 
 Nothing proves that a good photo gets straightened, or that the chosen vertical is the walls', and
 sometimes it isn't. Both are measured on simulated rooms, and never on real photos. test/survey.stet
@@ -109,7 +155,11 @@ holds the rates down. These are from other seeds than it uses, with half of the 
 These pictures are 1920×1080 or larger. At 1024×768 or less, with a detector that's off by 0.5 to 1
 pixel, about a third of plain rooms go for review, and up to 1 in 100 lean.
 
+test/marked.stet marks the four longest plumb edges in 3,000 rooms with rafters, a mansard roof or a faced
+slope. Of those, 2% still go for review, and 5 lean.
+
 ## Limits
+- Wrong marks that agree are believed.
 - A roof that looks more upright than the walls can still pass for them, even if there are clear
   verticals. In the rooms above, that left the walls leaning by up to 37°.
 - Without `focal_px`, a steep slope that the camera faces can pass for the walls. Of such rooms with
@@ -118,5 +168,7 @@ pixel, about a third of plain rooms go for review, and up to 1 in 100 lean.
   reported tilt is off by up to 9°.
 - A few bunched verticals, with a rail or strays that happen to agree, can leave the walls leaning by
   2° to 8°.
+- Even with 20 verticals, noise or strays leave about 6 cluttered rooms in 100,000 leaning by just over
+  half a degree.
 - Duplicated segments, or hundreds of noisy verticals, may cause a needless review. So, rarely, may
   clutter that happens to make a corner with a slope.

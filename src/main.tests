@@ -123,6 +123,16 @@ test "marking three of its walls' edges settles an attic that went for review" w
   expect_reviewed_report("attic")
 }
 
+const attic: Str = embed "../examples/attic.jsonl"
+
+test "wrong marks that agree are believed" {
+  printed = report_on(attic.lines()[1].replace("[0,2,5]", "[6,9,13]"), Thresholds {})
+  expect printed.contains(
+    `"vanishing_points":[{"point":[20,960,1],"segments":[6,7,8,9,10,11,12,13]}`
+  )
+  expect printed.ends_with(`"vertical":0}`)
+}
+
 test "three marks are enough, whatever --min-verticals says" with scenarios {
   expect_reviewed_report("bare", "--min-verticals 8")
 }
