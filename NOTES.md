@@ -1,10 +1,9 @@
 # Notes
 
 ## Open questions
-- May the cluttered-room test allow more, so that a long run always passes? About 7 rooms in 100,000
-  still fail it. Six lean by 0.50° to 0.58° from noise or strays, as with pan 0, tilt 3, roll -3,
-  pitch 25 and seed 18307. One gets a needless `too_few_verticals`: pan 44, tilt -3, roll -3, pitch 42
-  and seed 32538. Those answers may not change, and neither is the review that the test may allow.
+- Should `--aspect` straighten a photo that gets `no_crop` without it? A sliver of a picture, such as
+  4000×3 with a roll of 5°, has no crop of its own shape, though a 1:1 crop fits. It still gets
+  `no_crop`, since straightening it would change more than its crop, against rule 11.
 
 ## Rules that must always hold
 1. No segment supports two vanishing points.
@@ -20,6 +19,9 @@
    README.md defines it.
 8. An id in an answer is exactly the id that its line gave.
 9. If a photo with marks is straightened, every marked segment supports its vertical.
+10. A photo that's cropped to a shape has exactly that shape, and is never a pixel off.
+11. If a crop of the shape fits, `--aspect` changes nothing else in the report.
+12. Without `--aspect`, every answer is as it was before there was such an option.
 
 ## Other rules
 - The lens is taken to have no distortion, and its axis to pass through the picture's center.
@@ -62,3 +64,10 @@
 - Marks that agree with under a millionth of a degree to spare may be taken to disagree.
 - Marks that span exactly a tenth of the diagonal, or lean by exactly 35°, pass however that's rounded.
 - Their lean is measured through the photo's one focal length, whether given, estimated or assumed.
+
+### Cropping to a shape
+- W and H are written in digits alone, so `016:9` is fine, and `+16:9` and `16.0:9` are wrong. Their limit
+  applies as they're written, so `20000:10000` is wrong too.
+- A crop fits if it's inside the picture by both matrices, exactly as they're printed. It may touch the
+  picture's edge, but a corner that's out by the last digit doesn't fit.
+- A photo that goes for review without `--aspect` gets the same report with it.
