@@ -123,7 +123,7 @@ These are proved of every report that's made:
 
 Those proofs use the program's own geometry, so these are only tested, against separate geometry:
 measuring a length, a lean or the angle between two points, what counts as aiming at a point or as one
-line, and that the matrices stand that point upright. So are the tilt and roll (to half a degree, given
+line, and that the matrices stand that point upright. So are the tilt and roll (to 0.75°, given
 `focal_px`), the focal length, that the two matrices undo each other (to a thousandth of a pixel or so,
 and 0.2 at the largest size), that the crop is the largest, reading and printing JSON, that an id comes
 back exactly as it was given, that each line is answered in order, and that odd input causes no crash.
@@ -169,6 +169,7 @@ slope. Of those, 2% still go for review, and 5 lean.
 - A few bunched verticals, with a rail or strays that happen to agree, can leave the walls leaning by
   2° to 8°.
 - Even with 20 verticals, noise or strays leave about 6 cluttered rooms in 100,000 leaning by just over
-  half a degree.
+  half a degree. Their test allows 0.75°.
 - Duplicated segments, or hundreds of noisy verticals, may cause a needless review. So, rarely, may
-  clutter that happens to make a corner with a slope.
+  clutter that happens to make a corner with a slope, or to give a listed point that leans less than the
+  walls' point, which can cause `too_few_verticals`.

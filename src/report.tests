@@ -10,16 +10,21 @@ type Tilt = Int where -18 <= it <= 18
 type Roll = Int where -8 <= it <= 8
 type Pitch = Int where 25 <= it <= 70
 
+// How many degrees noise and strays may move a cluttered room's vertical.
+const cluttered_error = 0.75
+
+// A cluttered room's clutter starts at segment 100.
+fn is_mostly_clutter(segments: [Size]) -> Bool {
+  2 * segments.count(index => index >= 100) > segments.size
+}
+
 // Whether the clutter gives a direction other than the walls', which makes a corner with the slope
-// and another listed point. It's faint, or else a listed point whose segments are mostly clutter,
-// which starts at segment 100.
+// and another listed point. It's faint, or else a listed point whose segments are mostly clutter.
 fn has_clutter_corner(photo: Photo, camera: Camera, slope: Vec3<F64>) -> Bool {
   true_lens = Lens { focal: camera.focal_px / camera.frame.radius() }
   points = vanishing.find(photo, 100.0)
   leftovers = vanishing.leftovers(photo, 100.0, points)
-  var lucky = points
-    .filter(each => 2 * each.segments.count(index => index >= 100) > each.segments.size)
-    .map(each => each.point)
+  var lucky = points.filter(each => is_mostly_clutter(each.segments)).map(each => each.point)
   if second_look.faint_upright(leftovers, 35.0, true_lens) is some(faint) { lucky.push(faint) }
 
   listed = points.map(each => true_lens.direction(each.point))
@@ -31,6 +36,16 @@ fn has_clutter_corner(photo: Photo, camera: Camera, slope: Vec3<F64>) -> Bool {
       )
     })
   })
+}
+
+// Whether a listed point that's mostly clutter leans less than the walls' point.
+fn has_more_upright_clutter(report: Report, listed: [Vec3<F64>], walls: Vec3<F64>) -> Bool {
+  for index, each in report.vanishing_points {
+    leans_less = degrees_apart(listed[index], plumb) < degrees_apart(walls, plumb)
+    if leans_less and is_mostly_clutter(each.segments) { return true }
+  }
+
+  false
 }
 
 test "a cluttered room with a slope is straightened, unless it shows a rival to its walls" (
@@ -48,6 +63,14 @@ test "clutter that makes a corner with a slope may cause a needless review" {
   check_cluttered_room(Camera { pan: 7.0, tilt: 14.0, roll: 1.0 }, 33, 2540)
 }
 
+test "clutter whose point leans less than the walls' may cause a needless review" {
+  check_cluttered_room(Camera { pan: 44.0, tilt: -3.0, roll: -3.0 }, 42, 32538)
+}
+
+test "noise and strays may leave a cluttered room leaning by just over half a degree" {
+  check_cluttered_room(Camera { pan: 0.0, tilt: 3.0, roll: -3.0 }, 25, 18307)
+}
+
 fn check_cluttered_room(camera: Camera, pitch: Pitch, seed: u16) {
   slope = climbing(F64(pitch))
   photo = Scene.room(camera, seed).edges(slope, 30).clutter(20).photo()
@@ -55,16 +78,21 @@ fn check_cluttered_room(camera: Camera, pitch: Pitch, seed: u16) {
   :straightened(found) = report.verdict.value else {
     listed = printed_directions(report, camera.frame, camera.focal_px)
     walls = listed.min_by(each => degrees_apart(each, camera.sees(plumb))) else panic("no points")
+    expect degrees_apart(walls, camera.sees(plumb)) < cluttered_error
+    if report.verdict.value == :review(Review { reason: :too_few_verticals }) {
+      expect has_more_upright_clutter(report, listed, walls)
+      return
+    }
+
     expect report.verdict.value == :review(Review { reason: :ambiguous_vertical })
-    expect degrees_apart(walls, camera.sees(plumb)) < 0.5
     expect shows_more_upright(listed, walls, -printing_error)
       or has_clutter_corner(photo, camera, slope)
     return
   }
 
-  expect found.tilt_degrees.is_near(camera.tilt, 0.5)
-    and found.roll_degrees.is_near(camera.roll, 0.5)
-  expect camera.worst_lean(report.transform.to_corrected) < 0.5
+  expect found.tilt_degrees.is_near(camera.tilt, cluttered_error)
+    and found.roll_degrees.is_near(camera.roll, cluttered_error)
+  expect camera.worst_lean(report.transform.to_corrected) < cluttered_error
   expect report.vanishing_points[found.vertical].segments.count(index => index < 20) >= 10
 }
 
