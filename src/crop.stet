@@ -1,9 +1,12 @@
-// The largest crop with the photo's proportions that fits inside the corrected picture. Floating
-// point proposes it, and exact arithmetic decides whether it's inside.
+// The largest crop that fits inside the corrected picture. For the photo's own proportions,
+// floating point proposes it, and exact arithmetic decides whether it's inside. For a given shape,
+// the whole search is exact.
 import json { Json }
 import vectors { Vec2, Vec3, vec2, vec3 }
 import extra/space { Mat3 }
-import ./photo { Frame }
+import ./photo { Frame, Side }
+import ./placement { Leeway, Spot }
+import ./shape { Shape }
 import ./transform { Matrix, Row, Transform }
 
 part proofs/crop
@@ -221,4 +224,53 @@ pub fn largest(warp: Transform, frame: Frame) -> Crop? {
   }
 
   none
+}
+
+// A whole-pixel point comes from inside the photo if its product with each of these is at least 0.
+fn exact_sides(back: Exact, frame: Frame) -> List<ExactRow> {
+  [x, y, w] = back
+  [x, y, far_side(x, w, frame.width), far_side(y, w, frame.height), [w[0], w[1], w[2] - 1]]
+}
+
+fn far_side(row: ExactRow, w: ExactRow, side: Side) -> ExactRow {
+  [w[0] * side - row[0], w[1] * side - row[1], w[2] * side - row[2]]
+}
+
+// Keeps a crop of this size on the inside, by whichever of its corners is nearest the side.
+fn limit_from(side: ExactRow, size: Frame) -> placement.Limit {
+  base = side[2] + min(side[0], 0) * size.width + min(side[1], 0) * size.height
+  placement.Limit { per_left: side[0], per_top: side[1], base }
+}
+
+fn most_central(size: Frame, all_sides: [ExactRow], frame: Frame) -> Crop? {
+  leeway = Leeway {
+    max_left: frame.width - size.width,
+    max_top: frame.height - size.height,
+    limits: all_sides.map(side => limit_from(side, size)),
+  }
+
+  Spot { left, top } = try leeway.most_central()
+  Crop { left, top, right: left + size.width, bottom: top + size.height }
+}
+
+// Returns none if no multiple of the shape fits.
+pub fn largest_of_shape(shape: Shape, warp: Transform, frame: Frame) -> Crop? {
+  inverse = try exact_inverse(warp.to_corrected)
+  all_sides = exact_sides(exact(warp.to_original), frame) + exact_sides(inverse, frame)
+
+  // Wherever a multiple fits, so does each smaller one, so this can bisect.
+  var best: Crop? = none
+  var fitting = 0, too_large = min(frame.width / shape.width, frame.height / shape.height) + 1
+  while fitting + 1 < too_large {
+    multiple = (fitting + too_large) / 2
+    size = Frame { width: multiple * shape.width, height: multiple * shape.height }
+    if most_central(size, all_sides, frame) is some(found) {
+      best = found
+      fitting = multiple
+    } else {
+      too_large = multiple
+    }
+  }
+
+  best
 }

@@ -119,3 +119,77 @@ test "the largest picture has a crop, and a single pixel has none" {
   dot = Frame { width: 1, height: 1 }
   expect largest(undoing(5.0, 5.0, dot), dot) is none
 }
+
+test "a level photo is cropped to a shape about its center, and a tall one isn't turned" {
+  expect largest_of_shape(Shape(4, 3), transform.unchanged, frame) == whole(frame)
+  expect largest_of_shape(Shape(16, 9), transform.unchanged, frame)
+    == Crop { left: 0, top: 37, right: 400, bottom: 262 }
+  expect largest_of_shape(Shape(16, 9), transform.unchanged, Frame { width: 300, height: 400 })
+    == Crop { left: 6, top: 119, right: 294, bottom: 281 }
+  expect largest_of_shape(each(Shape(401, 1), Shape(1, 301)), transform.unchanged, frame) is none
+}
+
+test "a crop of a shape can't be out by the last printed digit, in either matrix" {
+  nudged = each(
+    Transform {
+      ..transform.unchanged,
+      to_original: [[1, 0, 0], [0, 1, -0.000000000001], [0, 0, 1]],
+    },
+    Transform {
+      ..transform.unchanged,
+      to_corrected: [[1, 0, 0], [0, 1, 0.000000000001], [0, 0, 1]],
+    },
+  )
+  expect largest_of_shape(Shape(1, 1), nudged, frame)
+    == Crop { left: 50, top: 1, right: 349, bottom: 300 }
+}
+
+// Tries every size from the largest down, in every place from the highest and then the leftmost.
+fn best_by_trial(wide: Int, high: Int, both: Transform, size: Frame) -> Crop? {
+  for width in reverse 1..=size.width {
+    if width * high % wide != 0 { continue }
+    height = width * high / wide
+    var fitting = List<Crop>()
+    for top in 0..=size.height - height {
+      for left in 0..=size.width - width {
+        crop = Crop { left, top, right: left + width, bottom: top + height }
+        if crop.fits(both, size) { fitting.push(crop) }
+      }
+    }
+
+    nearest = fitting.min_by(crop => {
+      (crop.left + crop.right - size.width).pow(2) + (crop.top + crop.bottom - size.height).pow(2)
+    })
+
+    if nearest is some(crop) { return crop }
+  }
+
+  none
+}
+
+type SmallSide = Int where 1 <= it <= 60
+type SmallTerm = Int where 1 <= it <= 8
+
+test "a crop of a shape is the one that trying every size and place finds" (
+  tilt: Degrees,
+  roll: Degrees,
+  width: SmallSide,
+  height: SmallSide,
+  wide: SmallTerm,
+  high: SmallTerm,
+) {
+  size = Frame { width, height }
+  for focal in [0.2, 1.0, 200.0] {
+    both = undoing(F64(tilt), F64(roll), size, focal)
+    expect largest_of_shape(Shape(wide, high), both, size) == best_by_trial(wide, high, both, size)
+  }
+}
+
+test "the largest picture has a crop of the most extreme shapes, at any lean and through any lens" {
+  huge = Frame { width: 100_000, height: 100_000 }
+  both = undoing(each(-35.0, 0.0, 35.0), each(-35.0, 0.0, 0.01), huge, each(0.2, 200.0))
+  (wide, high) = each((1, 1), (10_000, 1), (1, 10_000), (10_000, 9999))
+  crop = largest_of_shape(Shape(wide, high), both, huge) else panic("there's no crop")
+  expect crop.fits(both, huge)
+  expect (crop.right - crop.left) * high == (crop.bottom - crop.top) * wide
+}
