@@ -7,6 +7,7 @@ import json { Json }
 import system
 import ./photo { Photo }
 import ./report { MinLength, Thresholds }
+import ./shape { Shape }
 import ./vertical { MinVerticals }
 
 // Estimates how to straighten room photos, from their edge segments as JSON Lines.
@@ -16,28 +17,31 @@ data Options {
   min_length: MinLength = report.default_min_length,
   // send a photo for review if fewer verticals agree
   min_verticals: MinVerticals = report.default_min_verticals,
+  aspect: Shape?,  // crop to this shape, such as 16:9, in place of each photo's own
 }
 
-Options is cli.Cli { file as "FILE", min_length as "--min-length PERCENT" }
+Options is cli.Cli {
+  file as "FILE", min_length as "--min-length PERCENT", aspect as "--aspect W:H"
+}
 
 // This takes the place of a report, so that one bad line doesn't hold up the batch.
 data InvalidLine is Json { id: Text?, status: Text = "invalid", line: Int, problem: Text }
 
 // A photo's answer depends on its line and the options alone, since this can use no clock, no file
 // and no randomness, and keeps nothing from one call to the next.
-fn report_on(line: [u8], thresholds: Thresholds) -> Text uses nothing {
-  json.encode(report.estimate(Photo.parse(line), thresholds))
+fn report_on(line: [u8], thresholds: Thresholds, aspect: Shape?) -> Text uses nothing {
+  json.encode(report.estimate(Photo.parse(line), thresholds, aspect))
 }
 
 // Returns false if the line isn't a photo.
-fn answer(line: [u8], line_number: Int, thresholds: Thresholds) -> Bool {
+fn answer(line: [u8], line_number: Int, thresholds: Thresholds, aspect: Shape?) -> Bool {
   // Every line gets one answer, and a photo's is the report on that line.
   claim Console.print.calls.size == 1
   claim if result {
-    last report_on(line, thresholds) returned text and Console.print(text) called
+    last report_on(line, thresholds, aspect) returned text and Console.print(text) called
   }
 
-  text = report_on(line, thresholds) catch e {
+  text = report_on(line, thresholds, aspect) catch e {
     Console.print(json.encode(InvalidLine { id: e.id, line: line_number, problem: e.problem }))
     Log.line("upright: line {line_number}: {system.unquoted_line(e.problem)}")
     return false
@@ -55,7 +59,7 @@ fn main() -> u8 {
   io.reader_or_stdin(options.file?.path()).each_line(line => {
     line_number += 1
     if line.trim().is_empty() { return }
-    if not answer(line, line_number, thresholds) { all_valid = false }
+    if not answer(line, line_number, thresholds, options.aspect) { all_valid = false }
   }) catch e {
     return io.report(2, "upright: {e}")
   }

@@ -1,5 +1,6 @@
 // These tests run the real main on a simulated machine.
 import server/scenarios { CommandResult, run_command }
+import ./crop { Crop }
 import ./rooms { Kind }
 
 const examples: Str = embed "../examples/photos.jsonl"
@@ -86,7 +87,7 @@ const roof_reports: Str = embed "../test/roof_reports.jsonl"
 fn expect_roof_report(id: Str) {
   index =
     roofs.lines().find_where(line => line.contains(json.quote(id))) else panic("no such photo")
-  expect report_on(roofs.lines()[index], Thresholds {}) == roof_reports.lines()[index]
+  expect report_on(roofs.lines()[index], Thresholds {}, none) == roof_reports.lines()[index]
 }
 
 // Only the roof makes a corner. The second has no focal length, and the third has no verticals.
@@ -126,7 +127,7 @@ test "marking three of its walls' edges settles an attic that went for review" w
 const attic: Str = embed "../examples/attic.jsonl"
 
 test "wrong marks that agree are believed" {
-  printed = report_on(attic.lines()[1].replace("[0,2,5]", "[6,9,13]"), Thresholds {})
+  printed = report_on(attic.lines()[1].replace("[0,2,5]", "[6,9,13]"), Thresholds {}, none)
   expect printed.contains(
     `"vanishing_points":[{"point":[20,960,1],"segments":[6,7,8,9,10,11,12,13]}`
   )
@@ -170,6 +171,60 @@ test "a wrong number comes after other problems, plumb's first, and then one in 
         stdout: `{"id":"a","status":"invalid","line":1,"problem":` + json.quote(problem) + "}\n",
         stderr: "upright: line 1: {problem}\n",
       }
+  })
+}
+
+// These are paired in the same way, with the reports that they get without --aspect.
+const shaped: Str = embed "../test/shaped.jsonl"
+const shaped_reports: Str = embed "../test/shaped_reports.jsonl"
+
+fn line_for(id: Str, lines: Str) -> Text {
+  lines.lines().first_where(line => line.contains(json.quote(id))) else panic("no such photo")
+}
+
+test "without --aspect, a crop has the photo's own shape" with scenarios {
+  with_tool(() => {
+    expect run_command("", input: shaped) == CommandResult { stdout: shaped_reports }
+  })
+}
+
+test "--aspect gives the largest and most central crop of its shape, and changes nothing else"
+    with scenarios {
+  (id, aspect, expected) = each(
+    ("lounge", "16:9", Crop { left: 8, top: 19, right: 152, bottom: 100 }),
+    ("kitchen", "16:9", Crop { left: 8, top: 19, right: 152, bottom: 100 }),
+    ("lounge", "2048:1536", Crop { left: 10, top: 3, right: 154, bottom: 111 }),
+    ("hall", "1:1", Crop { left: 22, top: 0, right: 138, bottom: 116 }),
+    ("lounge", "1:1", Crop { left: 12, top: 0, right: 125, bottom: 113 }),
+    ("stairwell", "4:5", Crop { left: 36, top: 8, right: 124, bottom: 118 }),
+    ("level", "3:2", Crop { left: 0, top: 7, right: 159, bottom: 113 }),
+    ("tall", "3:2", Crop { left: 0, top: 40, right: 120, bottom: 120 }),
+  )
+
+  (before, some(rest)) = line_for(id, shaped_reports).cut_text(`"crop":`) else panic("no crop")
+  after = rest.cut('}').1 else panic("the crop has no end")
+  with_tool(() => {
+    expect run_command("--aspect {aspect}", input: line_for(id, shaped))
+      == CommandResult { stdout: "{before}\"crop\":{json.encode(expected)}{after}\n" }
+  })
+}
+
+test "a photo that the shape doesn't fit is left unchanged, and sent for review" with scenarios {
+  expected = empty_report("lounge")
+    .replace(`"right":40,"bottom":30`, `"right":160,"bottom":120`)
+    .replace("[]", `[{"point":[104,-470,1],"segments":[0,1,2,3,4,5]}]`)
+    .replace("too_few_verticals", "no_crop")
+  with_tool(() => {
+    expect run_command("--aspect 191:100", input: line_for("lounge", shaped))
+      == CommandResult { stdout: "{expected}\n" }
+  })
+}
+
+test "a wrong --aspect exits with 2, and answers no photo" with scenarios {
+  wrong = each("4:0", "1.5:1", "20000:10000", "-4:3", "16", "")
+  with_tool(() => {
+    run = run_command("--aspect {wrong}", input: line_for("lounge", shaped))
+    expect run.exit_code == 2 and run.stdout == "" and run.stderr.contains("--aspect")
   })
 }
 

@@ -7,6 +7,7 @@ import ./focal
 import ./lens { Lens }
 import ./marks
 import ./photo { Frame, Photo }
+import ./shape { Shape }
 import ./transform { Attitude, Transform }
 import ./vanishing { VanishingPoint }
 import ./vertical { Doubt, MinVerticals }
@@ -88,7 +89,12 @@ fn in_pixels(point: Point, frame: Frame) -> [F64; 3] {
   [rounded(position.x, 1), rounded(position.y, 1), 1.0]
 }
 
-pub fn estimate(photo: Photo, thresholds: Thresholds = Thresholds {}) -> Report {
+// With no `aspect`, the crop has the photo's own proportions.
+pub fn estimate(
+  photo: Photo,
+  thresholds: Thresholds = Thresholds {},
+  aspect: Shape? = none,
+) -> Report {
   claim result.id == photo.id
   claim if photo.has_marks() { result.marked == true } else { result.marked is none }
 
@@ -184,7 +190,8 @@ pub fn estimate(photo: Photo, thresholds: Thresholds = Thresholds {}) -> Report 
 
   attitude = Attitude.from_vertical(camera_lens.direction(points[index].point))
   straightening = transform.straightening(attitude, camera_lens, frame)
-  inside = crop.largest(straightening, frame) else return for_review(photo, supports, :no_crop)
+  inside =
+    choose_crop(straightening, frame, aspect) else return for_review(photo, supports, :no_crop)
   verdict = Verdict.straightened(Estimate {
     tilt_degrees: rounded(attitude.tilt.to_degrees(), 2),
     roll_degrees: rounded(attitude.roll.to_degrees(), 2),
@@ -218,6 +225,12 @@ fn choose_vertical(
   leftovers = vanishing.leftovers(photo, thresholds.min_length_px(photo.frame), points)
   lenses = focal.possible_lenses(photo)
   vertical.choose(points, leftovers, camera_lens, lenses, thresholds.min_verticals)
+}
+
+// A shape may change only the crop, so it can't straighten a photo that has no crop without it.
+fn choose_crop(warp: Transform, frame: Frame, aspect: Shape?) -> Crop? {
+  own = try crop.largest(warp, frame)
+  if aspect is some(wanted) { crop.largest_of_shape(wanted, warp, frame) } else { own }
 }
 
 fn marked_flag(photo: Photo) -> Bool? {

@@ -423,3 +423,43 @@ test "a marked picture that's too small to crop lists no points" {
   expect report.verdict.value == :review(Review { reason: :no_crop })
   expect report.marked == true and report.vanishing_points.is_empty()
 }
+
+type SmallTerm = Int where 1 <= it <= 200
+
+test "a shape changes only a straightened room's crop, with or without marks" (
+  kind: Kind,
+  seed: u32,
+  is_marked: Bool,
+  wide: SmallTerm,
+  high: SmallTerm,
+) {
+  room = rooms.draw(kind, seed).photo
+  photo = if is_marked and room.segments.size >= 4 {
+    Photo { ..room, plumb: [0, 1, 2, 3] }
+  } else {
+    room
+  }
+
+  plain = estimate(photo)
+  shaped = estimate(photo, aspect: Shape(wide, high))
+  if plain.verdict.value is :review(_) {
+    expect shaped == plain
+  } else {
+    Crop { left, top, right, bottom } = shaped.crop
+    expect (right - left) * high == (bottom - top) * wide
+    expect shaped == Report { ..plain, crop: shaped.crop }
+  }
+}
+
+test "a shape doesn't straighten a sliver that has no crop of its own" {
+  frame = Frame { width: 4000, height: 3 }
+  var strip = Scene(Camera { roll: 5.0, frame }, noise_px: 0.0)
+  for x in [500.0, 2000.0, 3500.0] { strip = strip.broken_edge(plumb, vec2(x, -60.0), 1, 120.0) }
+  photo = Photo { ..strip.photo(), plumb: [0, 1, 2] }
+
+  attitude = Attitude { tilt: 0.0, roll: 5.0.to_radians() }
+  unrolled = transform.straightening(attitude, Lens { focal: 1.0 }, frame)
+  expect crop.largest_of_shape(Shape(1, 1), unrolled, frame) is not none
+  expect estimate(photo).verdict.value == :review(Review { reason: :no_crop })
+  expect estimate(photo, aspect: Shape(1, 1)) == estimate(photo)
+}
