@@ -95,11 +95,11 @@ fn sides(matrix: Matrix, frame: Frame) -> List<Vec3<F64>> {
 }
 
 // The corrected picture is the part of the warped photo that's on a canvas of the original size.
-fn limits(to_original: Matrix, frame: Frame) -> List<Limit> {
+fn limits(to_original: Matrix, frame: Frame, proportions: Frame) -> List<Limit> {
   lines = sides(to_original, frame) + sides(transform.unchanged.to_original, frame)
   lines.filter_map(line => {
     normal = try line.xy().normalize()  // A side that's sent to infinity limits nothing.
-    nearest_corner = normal.abs().dot(diagonal_direction(frame))
+    nearest_corner = normal.abs().dot(diagonal_direction(proportions))
     Limit { weights: Vec3.of(normal, -nearest_corner), offset: line.z / line.xy().length() }
   })
 }
@@ -214,7 +214,7 @@ pub fn largest(warp: Transform, frame: Frame) -> Crop? {
     found.is_inside(warp.to_original, frame) and found.is_filled(warp.to_corrected, frame)
   }
 
-  best = try optimum(limits(warp.to_original, frame))
+  best = try optimum(limits(warp.to_original, frame, proportions: frame))
   half_size = diagonal_direction(frame).scale(best.z)
 
   // A side that's within rounding error of a whole pixel keeps it, if the exact check agrees.
@@ -253,16 +253,25 @@ fn most_central(size: Frame, all_sides: [ExactRow], frame: Frame) -> Crop? {
   Crop { left, top, right: left + size.width, bottom: top + size.height }
 }
 
+// The largest multiple of the shape that would fit, if its corners could be between pixels.
+fn likely_multiple(shape: Shape, to_original: Matrix, frame: Frame) -> Int {
+  unit = Frame { width: shape.width, height: shape.height }
+  best = optimum(limits(to_original, frame, proportions: unit)) else return 0
+  (best.z / unit.radius()).floor().to_int_clamped(0, photo.max_side)
+}
+
 // Returns none if no multiple of the shape fits.
 pub fn largest_of_shape(shape: Shape, warp: Transform, frame: Frame) -> Crop? {
   inverse = try exact_inverse(warp.to_corrected)
   all_sides = exact_sides(exact(warp.to_original), frame) + exact_sides(inverse, frame)
 
-  // Wherever a multiple fits, so does each smaller one, so this can bisect.
+  // Wherever a multiple fits, so does each smaller one, so this steps up or down from a guess.
+  // That takes two or three tries, and a bad guess could only make it slower.
+  guess = likely_multiple(shape, warp.to_original, frame)
   var best: Crop? = none
   var fitting = 0, too_large = min(frame.width / shape.width, frame.height / shape.height) + 1
   while fitting + 1 < too_large {
-    multiple = (fitting + too_large) / 2
+    multiple = guess.clamp(fitting + 1, too_large - 1)
     size = Frame { width: multiple * shape.width, height: multiple * shape.height }
     if most_central(size, all_sides, frame) is some(found) {
       best = found
