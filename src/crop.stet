@@ -9,7 +9,7 @@ import ./placement { Leeway, Spot }
 import ./shape { Shape }
 import ./transform { Matrix, Row, Transform }
 
-part proofs/crop
+part proofs/crop, proofs/shaped_crop
 
 pub type Pixel = Int where 0 <= it <= photo.max_side
 
@@ -64,6 +64,54 @@ pub spec fn Crop.is_filled(self, to_corrected: Matrix, frame: Frame) -> Bool {
       any source: Place {
         source.is_in(frame) and source.lands_on(to_corrected, x, y, scale)
       }
+    }
+  }
+}
+
+spec fn Crop.is_multiple(self, shape: Shape, multiple: Int) -> Bool {
+  @right - @left == multiple * shape.width and @bottom - @top == multiple * shape.height
+}
+
+// Its width is a whole multiple of the shape's, and its height is the same multiple.
+pub spec fn Crop.has_shape(self, shape: Shape) -> Bool {
+  @is_multiple(shape, (@right - @left) / shape.width)
+}
+
+// The square of twice the distance from its center to the canvas's.
+spec fn Crop.off_center(self, frame: Frame) -> Int {
+  (across, down) = (@left + @right - frame.width, @top + @bottom - frame.height)
+  across * across + down * down
+}
+
+// Of two crops of one shape, the larger wins, then the more central, the higher and the leftmost.
+pub spec fn Crop.beats(self, other: Crop, frame: Frame) -> Bool {
+  if @right - @left != other.right - other.left { return @right - @left > other.right - other.left }
+  if @off_center(frame) != other.off_center(frame) {
+    return @off_center(frame) < other.off_center(frame)
+  }
+
+  if @top != other.top { @top < other.top } else { @left < other.left }
+}
+
+// It's positive unless the matrix mirrors or flattens the picture.
+spec fn determinant_of(matrix: Matrix) -> Int {
+  [x, y, w] = matrix
+  product(
+    w,
+    x[1].units * y[2].units - x[2].units * y[1].units,
+    x[2].units * y[0].units - x[0].units * y[2].units,
+    x[0].units * y[1].units - x[1].units * y[0].units,
+  )
+}
+
+// If any crop of the shape is inside the corrected picture, one is chosen that it doesn't beat.
+pub spec fn is_unbeaten(chosen: Crop?, shape: Shape, warp: Transform, frame: Frame) -> Bool {
+  every other: Crop {
+    if determinant_of(warp.to_corrected) > 0
+        and other.has_shape(shape)
+        and other.is_inside(warp.to_original, frame)
+        and other.is_filled(warp.to_corrected, frame) {
+      chosen is some(found) and not other.beats(found, frame)
     }
   }
 }
@@ -169,7 +217,8 @@ fn columns_crossed(matrix: Exact, i: vectors.Axis, j: vectors.Axis) -> ExactRow 
 // The inverse times the determinant, if that's positive. Rounding has set it a little apart from
 // the printed inverse. A straightening's terms stay under a third of what an i128 holds.
 fn exact_inverse(matrix: Matrix) -> Exact? {
-  claim if result is some(inverse) { undoes(inverse, matrix) }
+  claim if result is some(inverse) { undoes(inverse, matrix) and retraces(inverse, matrix) }
+  claim (result is not none) == (determinant_of(matrix) > 0)
 
   m = exact(matrix)
   inverse = [columns_crossed(m, 1, 2), columns_crossed(m, 2, 0), columns_crossed(m, 0, 1)]
@@ -228,8 +277,21 @@ pub fn largest(warp: Transform, frame: Frame) -> Crop? {
 
 // A whole-pixel point comes from inside the photo if its product with each of these is at least 0.
 fn exact_sides(back: Exact, frame: Frame) -> List<ExactRow> {
+  claim every crop: Crop {
+    crop.is_within(result, frame) == crop.corners_come_from_inside(back, frame)
+  }
+
   [x, y, w] = back
-  [x, y, far_side(x, w, frame.width), far_side(y, w, frame.height), [w[0], w[1], w[2] - 1]]
+  (right, bottom) = (far_side(x, w, frame.width), far_side(y, w, frame.height))
+  horizon = [w[0], w[1], w[2] - 1]  // The third part has to be positive.
+  all: List<ExactRow> = [x, y, right, bottom, horizon]
+  prove every crop: Crop {
+    crop.is_within(all, frame) == crop.corners_come_from_inside(back, frame)
+  } by {
+    sides_bound_corners(crop, all, back, frame)
+  }
+
+  all
 }
 
 fn far_side(row: ExactRow, w: ExactRow, side: Side) -> ExactRow {
@@ -243,10 +305,29 @@ fn limit_from(side: ExactRow, size: Frame) -> placement.Limit {
 }
 
 fn most_central(size: Frame, all_sides: [ExactRow], frame: Frame) -> Crop? {
+  require size.width <= frame.width, size.height <= frame.height
+  claim if result is some(found) { found.has_size(size) and found.is_within(all_sides, frame) }
+  claim every other: Crop {
+    if other.has_size(size) and other.is_within(all_sides, frame) {
+      result is some(found) and not other.beats(found, frame)
+    }
+  }
+
+  // If this size doesn't fit, nor does a larger one.
+  claim every other: Crop {
+    if other.can_hold(size) and other.is_within(all_sides, frame) { result is not none }
+  }
+
   leeway = Leeway {
     max_left: frame.width - size.width,
     max_top: frame.height - size.height,
     limits: all_sides.map(side => limit_from(side, size)),
+  }
+
+  prove every other: Crop {
+    if other.can_hold(size) and other.is_within(all_sides, frame) {
+      leeway.allows(Spot { left: other.left, top: other.top })
+    }
   }
 
   Spot { left, top } = try leeway.most_central()
@@ -260,17 +341,37 @@ fn likely_multiple(shape: Shape, to_original: Matrix, frame: Frame) -> Int {
   (best.z / unit.radius()).floor().to_int_clamped(0, photo.max_side)
 }
 
-// Returns none if no multiple of the shape fits.
-pub fn largest_of_shape(shape: Shape, warp: Transform, frame: Frame) -> Crop? {
-  inverse = try exact_inverse(warp.to_corrected)
-  all_sides = exact_sides(exact(warp.to_original), frame) + exact_sides(inverse, frame)
+// Wherever a multiple fits, so does each smaller one, so this steps up or down from a guess. That
+// takes two or three tries, and a bad guess could only make it slower.
+fn largest_within(shape: Shape, all_sides: [ExactRow], frame: Frame, guess: Int) -> Crop? {
+  claim if result is some(found) { found.has_shape(shape) and found.is_within(all_sides, frame) }
+  claim every other: Crop {
+    if other.has_shape(shape) and other.is_within(all_sides, frame) {
+      result is some(found) and not other.beats(found, frame)
+    }
+  }
 
-  // Wherever a multiple fits, so does each smaller one, so this steps up or down from a guess.
-  // That takes two or three tries, and a bad guess could only make it slower.
-  guess = likely_multiple(shape, warp.to_original, frame)
   var best: Crop? = none
   var fitting = 0, too_large = min(frame.width / shape.width, frame.height / shape.height) + 1
   while fitting + 1 < too_large {
+    invariant 0 <= fitting < too_large
+    invariant (too_large - 1) * shape.width <= frame.width
+    invariant (too_large - 1) * shape.height <= frame.height
+    invariant (best is none) == (fitting == 0)
+    invariant if best is some(held) {
+      held.is_multiple(shape, fitting) and held.is_within(all_sides, frame) and every other: Crop {
+        if other.is_multiple(shape, fitting) and other.is_within(all_sides, frame) {
+          not other.beats(held, frame)
+        }
+      }
+    }
+
+    invariant every other: Crop {
+      if other.has_shape(shape) and other.is_within(all_sides, frame) {
+        (other.right - other.left) / shape.width < too_large
+      }
+    }
+
     multiple = guess.clamp(fitting + 1, too_large - 1)
     size = Frame { width: multiple * shape.width, height: multiple * shape.height }
     if most_central(size, all_sides, frame) is some(found) {
@@ -282,4 +383,26 @@ pub fn largest_of_shape(shape: Shape, warp: Transform, frame: Frame) -> Crop? {
   }
 
   best
+}
+
+// Returns none if no multiple of the shape fits.
+pub fn largest_of_shape(shape: Shape, warp: Transform, frame: Frame) -> Crop? {
+  claim if result is some(found) {
+    found.has_shape(shape)
+      and found.is_inside(warp.to_original, frame)
+      and found.is_filled(warp.to_corrected, frame)
+  }
+
+  claim is_unbeaten(result, shape, warp, frame)
+
+  inverse = try exact_inverse(warp.to_corrected)
+  all_sides = exact_sides(exact(warp.to_original), frame) + exact_sides(inverse, frame)
+  prove every crop: Crop {
+    crop.is_within(all_sides, frame)
+      == (crop.is_inside(warp.to_original, frame) and crop.is_filled(warp.to_corrected, frame))
+  } by {
+    corners_decide(crop, warp, inverse, frame)
+  }
+
+  largest_within(shape, all_sides, frame, guess: likely_multiple(shape, warp.to_original, frame))
 }

@@ -7,9 +7,24 @@ pub type Shape { pub readonly width: Term, pub readonly height: Term }
 
 pub fn Shape.new(width: Term, height: Term) -> Shape {
   claim result.width * height == result.height * width
+  claim result.width.gcd(result.height) == 1
 
   common = width.gcd(height)
-  Shape { width: width / common, height: height / common }
+  shape = Shape { width: width / common, height: height / common }
+
+  // Any factor that's left would make a greater common divisor.
+  spec factor = shape.width.gcd(shape.height)
+  proof both_divide(width, common, factor)
+  proof both_divide(height, common, factor)
+
+  shape
+}
+
+proof fn both_divide(number: Int, first: Int, second: Int) {
+  require number > 0, first > 0, second > 0, number % first == 0, number / first % second == 0
+  claim number % (first * second) == 0
+
+  prove number == number / first / second * (first * second)
 }
 
 fn term(digits: Str) -> Term? { Term.of(try digits.parse_digits(10)) }
