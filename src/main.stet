@@ -30,7 +30,9 @@ data InvalidLine is Json { id: Text?, status: Text = "invalid", line: Int, probl
 // A photo's answer depends on its line and the options alone, since this can use no clock, no file
 // and no randomness, and keeps nothing from one call to the next.
 fn report_on(line: [u8], thresholds: Thresholds, aspect: Shape?) -> Text uses nothing {
-  json.encode(report.estimate(Photo.parse(line), thresholds, aspect))
+  given = Photo.parse(line)
+  plain = report.estimate(given, thresholds)
+  json.encode(if aspect is some(wanted) { plain.cropped_to(wanted, given) } else { plain })
 }
 
 // Returns false if the line isn't a photo.

@@ -89,12 +89,7 @@ fn in_pixels(point: Point, frame: Frame) -> [F64; 3] {
   [rounded(position.x, 1), rounded(position.y, 1), 1.0]
 }
 
-// With no `aspect`, the crop has the photo's own proportions.
-pub fn estimate(
-  photo: Photo,
-  thresholds: Thresholds = Thresholds {},
-  aspect: Shape? = none,
-) -> Report {
+pub fn estimate(photo: Photo, thresholds: Thresholds = Thresholds {}) -> Report {
   claim result.id == photo.id
   claim if photo.has_marks() { result.marked == true } else { result.marked is none }
 
@@ -190,8 +185,7 @@ pub fn estimate(
 
   attitude = Attitude.from_vertical(camera_lens.direction(points[index].point))
   straightening = transform.straightening(attitude, camera_lens, frame)
-  inside =
-    choose_crop(straightening, frame, aspect) else return for_review(photo, supports, :no_crop)
+  inside = crop.largest(straightening, frame) else return for_review(photo, supports, :no_crop)
   verdict = Verdict.straightened(Estimate {
     tilt_degrees: rounded(attitude.tilt.to_degrees(), 2),
     roll_degrees: rounded(attitude.roll.to_degrees(), 2),
@@ -210,6 +204,47 @@ pub fn estimate(
   }
 }
 
+// Replaces a straightened photo's crop with one of this shape, from the whole corrected picture.
+pub fn Report.cropped_to(take self, aspect: Shape, photo: Photo) -> Report {
+  spec plain = old self
+  spec was_straightened = plain.verdict.value is :straightened(_)
+  claim if not was_straightened { identical(result, plain) }
+
+  // If a crop of the shape fits, nothing else changes, and no other is larger or better placed.
+  claim if result.verdict.value is :straightened(_) {
+    identical(result, Report { ..plain, crop: result.crop })
+      and result.crop.has_shape(aspect)
+      and crop.is_unbeaten(result.crop, aspect, result.transform, photo.frame)
+  }
+
+  // It's never a pixel off, and shows nothing from outside the corrected picture.
+  claim if result.verdict.value is :straightened(_) {
+    Crop { left, top, right, bottom } = result.crop
+    (right - left) * aspect.height == (bottom - top) * aspect.width
+      and result.crop.is_inside(result.transform.to_original, photo.frame)
+      and result.crop.is_filled(result.transform.to_corrected, photo.frame)
+  }
+
+  // Only if none fits does the photo go for review, as it would for any other reason.
+  claim if was_straightened and result.verdict.value is :review(review) {
+    crop.is_unbeaten(none, aspect, plain.transform, photo.frame)
+      and review.reason == :no_crop
+      and result.changes_nothing(photo.frame)
+      and result.id == photo.id
+      and result.marked == marked_flag(photo)
+      and if photo.has_marks() {
+        result.vanishing_points.is_empty()
+      } else {
+        identical(result.vanishing_points, plain.vanishing_points)
+      }
+  }
+
+  if @verdict.value is :review(_) { return self }
+  shaped = crop.largest_of_shape(aspect, @transform, photo.frame)
+    else return for_review(photo, @vanishing_points, :no_crop)
+  Report { ..self, crop: shaped }
+}
+
 // A reviewer's marks give the first point, and no other point can cast doubt on it.
 fn choose_vertical(
   photo: Photo,
@@ -225,12 +260,6 @@ fn choose_vertical(
   leftovers = vanishing.leftovers(photo, thresholds.min_length_px(photo.frame), points)
   lenses = focal.possible_lenses(photo)
   vertical.choose(points, leftovers, camera_lens, lenses, thresholds.min_verticals)
-}
-
-// A shape may change only the crop, so it can't straighten a photo that has no crop without it.
-fn choose_crop(warp: Transform, frame: Frame, aspect: Shape?) -> Crop? {
-  own = try crop.largest(warp, frame)
-  if aspect is some(wanted) { crop.largest_of_shape(wanted, warp, frame) } else { own }
 }
 
 fn marked_flag(photo: Photo) -> Bool? {

@@ -441,7 +441,7 @@ test "a shape changes only a straightened room's crop, with or without marks" (
   }
 
   plain = estimate(photo)
-  shaped = estimate(photo, aspect: Shape(wide, high))
+  shaped = plain.cropped_to(Shape(wide, high), photo)
   if plain.verdict.value is :review(_) {
     expect shaped == plain
   } else {
@@ -461,5 +461,5 @@ test "a shape doesn't straighten a sliver that has no crop of its own" {
   unrolled = transform.straightening(attitude, Lens { focal: 1.0 }, frame)
   expect crop.largest_of_shape(Shape(1, 1), unrolled, frame) is not none
   expect estimate(photo).verdict.value == :review(Review { reason: :no_crop })
-  expect estimate(photo, aspect: Shape(1, 1)) == estimate(photo)
+  expect estimate(photo).cropped_to(Shape(1, 1), photo) == estimate(photo)
 }
