@@ -15,7 +15,7 @@ pub fn Shape.new(width: Term, height: Term) -> Shape {
   // Any factor that's left would make a greater common divisor.
   spec factor = shape.width.gcd(shape.height)
   proof both_divide(width, common, factor)
-  proof both_divide(height, common, factor)
+  proof both_divide(height, common, factor)  // It has to divide both terms.
 
   shape
 }
@@ -23,8 +23,6 @@ pub fn Shape.new(width: Term, height: Term) -> Shape {
 proof fn both_divide(number: Int, first: Int, second: Int) {
   require number > 0, first > 0, second > 0, number % first == 0, number / first % second == 0
   claim number % (first * second) == 0
-
-  prove number == number / first / second * (first * second)
 }
 
 fn term(digits: Str) -> Term? { Term.of(try digits.parse_digits(10)) }

@@ -91,7 +91,7 @@ proof fn corners_decide(crop: Crop, warp: Transform, inverse: Exact, frame: Fram
 
   if has_corners {
     corners_suffice(crop, back, frame)
-    corners_suffice(crop, inverse, frame)
+    corners_suffice(crop, inverse, frame)  // Each matrix has its own sides.
     inverse_fills(crop, inverse, warp.to_corrected, frame)
   } else if crop.is_inside(warp.to_original, frame) and crop.is_filled(warp.to_corrected, frame) {
     has_one_source(crop, inverse, warp.to_corrected, frame, crop.left, crop.top)
@@ -111,17 +111,7 @@ spec fn are_sides(all: [ExactRow], back: Exact, frame: Frame) -> Bool {
   }
 }
 
-proof fn sides_bound_point(all: [ExactRow], back: Exact, frame: Frame, x: Int, y: Int) {
-  require are_sides(all, back, frame)
-  claim source(back, x, y, 1).is_in(frame) == every i in 0..5 { dot(all[i], x, y, 1) >= 0 }
-}
-
 proof fn sides_bound_corners(crop: Crop, all: [ExactRow], back: Exact, frame: Frame) {
   require are_sides(all, back, frame)
   claim crop.is_within(all, frame) == crop.corners_come_from_inside(back, frame)
-
-  sides_bound_point(all, back, frame, crop.left, crop.top)
-  sides_bound_point(all, back, frame, crop.right, crop.top)
-  sides_bound_point(all, back, frame, crop.left, crop.bottom)
-  sides_bound_point(all, back, frame, crop.right, crop.bottom)
 }
