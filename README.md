@@ -7,13 +7,15 @@ rails and sloped ceilings, and reports the camera's tilt and roll, a transform a
     stet build
     tmp/main examples/photos.jsonl
     tmp/main --min-length 3 --min-verticals 8 < examples/photos.jsonl
+    tmp/main --aspect 16:9 examples/photos.jsonl
 
 `--min-length` ignores segments under that percentage of the picture's diagonal (2 by default).
 `--min-verticals` sends a photo without marks for review if fewer separate lines agree (5 by default).
+`--aspect` [crops photos to a shape](#cropping-to-a-shape) in place of their own.
 
 It exits with 0 even if photos need review, with 1 if a line was invalid, with 2 for a wrong option
 or unreadable input, and with 101 if its output couldn't be written. 5,000 photos of 300 segments
-take about 16 seconds.
+take about 16 seconds, with or without `--aspect`.
 
 ## Input
 Each line is one photo. A segment is `[x1, y1, x2, y2]`, in pixels from the top left corner.
@@ -32,7 +34,7 @@ Each photo gets one line of JSON, in the same order.
 | `id`, `status` | The status is `straightened`, `review` or `invalid`. |
 | `marked` | It's `true` if the photo has marks, and is otherwise left out. |
 | `transform` | `to_corrected` and its inverse `to_original`, each a 3×3 matrix by rows. Multiply it by the column (x, y, 1), and divide by the third part. The corrected picture has a canvas of the original's size. |
-| `crop` | `left`, `top`, `right` and `bottom` in the corrected picture. It's `right - left` pixels wide, and is the largest with the photo's proportions, rounded inward. |
+| `crop` | `left`, `top`, `right` and `bottom` in the corrected picture. It's `right - left` pixels wide, and is the largest with the photo's proportions, rounded inward, or with the shape that `--aspect` gives. |
 | `vanishing_points` | Each has a `point`, which is `[x, y, 1]` in the original or `[dx, dy, 0]` at infinity, and the `segments` that support it, counted from 0. |
 
 A straightened photo also has these:
@@ -53,7 +55,7 @@ A photo for review has identity matrices, the whole picture as its crop, and a `
 | `rests_on_one_line` | Leaving out one of them changes the answer. |
 | `ambiguous_vertical` | Another direction could as well be the vertical, even one with too few edges to be listed. |
 | `leans_too_far` | It's a deliberate angle, a steep ceiling or rafters. |
-| `no_crop` | The picture is too small to crop. |
+| `no_crop` | The picture is too small to crop, or no crop of the `--aspect` shape fits. |
 
 Without marks, even a vertical that a corner confirms is `ambiguous_vertical` when the listed points
 show a more upright direction, which is one that's over 5° from it and leans less. An equal lean isn't
@@ -100,7 +102,19 @@ A photo with marks goes for review only for the first of these that applies, and
 | `too_few_verticals` | They lie on fewer than three separate lines, whatever `--min-verticals` says. |
 | `verticals_too_close` | They span under a tenth of the diagonal. |
 | `leans_too_far` | Their direction leans over 35°. |
-| `no_crop` | The picture is too small to crop. |
+| `no_crop` | The picture is too small to crop, or no crop of the `--aspect` shape fits. |
+
+## Cropping to a shape
+`--aspect W:H` gives crops that are ready for a listing site. W and H are whole numbers from 1 to 10000.
+It's width to height, even for a tall photo, and `1920:1080` is the same as `16:9`.
+
+The shape is exact, so at 16:9 the width is a whole multiple of 16, and the height is the same multiple
+of 9. The crop is the largest of that shape that fits. If it fits in several places, it's the one whose
+center is nearest the canvas's, then the highest, and then the leftmost.
+
+Nothing else in the report changes, with or without marks, unless no crop of the shape fits. Then the
+photo goes for review with `no_crop`. A photo that goes for review without the option gets the same
+report with it, so its crop is the whole picture and needn't have the shape.
 
 ## What's proved and what's tested
 These are proved of every report that's made:
@@ -109,7 +123,12 @@ These are proved of every report that's made:
 - The crop has whole-pixel corners, isn't empty and is on the canvas. `to_original` takes every point
   of it to a point inside the photo, and `to_corrected` brings some point of the photo to every point
   of it. A straightened photo's four crop corners are checked on every call, against both matrices,
-  in exact arithmetic on their printed digits. The proof shows that this is enough.
+  in exact arithmetic on their printed digits. The proof shows that this is enough. The search for a
+  shape is exact, and is proved to need no such check.
+- A photo that's cropped to a shape has exactly that shape, and nothing else in its report changes.
+  No other crop of the shape that's inside by both matrices is larger, or is as large and better placed.
+  The shape sends a photo for review only if there's no such crop. Those two take it that the transform
+  doesn't mirror the picture, which is checked on every call.
 - A straightened photo's matrices, tilt and roll are worked out from its vertical's point. Any other
   photo is sent for review, with identity matrices and nothing cropped.
 - A photo without marks is straightened only if its vertical lists at least `--min-verticals` segments
@@ -125,8 +144,9 @@ Those proofs use the program's own geometry, so these are only tested, against s
 measuring a length, a lean or the angle between two points, what counts as aiming at a point or as one
 line, and that the matrices stand that point upright. So are the tilt and roll (to 0.75°, given
 `focal_px`), the focal length, that the two matrices undo each other (to a thousandth of a pixel or so,
-and 0.2 at the largest size), that the crop is the largest, reading and printing JSON, that an id comes
-back exactly as it was given, that each line is answered in order, and that odd input causes no crash.
+and 0.2 at the largest size), that a crop with the photo's own proportions is the largest, reading
+`--aspect` and passing it on, reading and printing JSON, that an id comes back exactly as it was given,
+that each line is answered in order, and that odd input causes no crash.
 
 For marks, it's only tested that a point is found whenever they all aim at one, that it fits them closely
 and no other segment moves it, and that a review gives the right reason. It's also only tested that where
