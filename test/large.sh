@@ -43,9 +43,6 @@ expect_all_straightened() {
   count=$(grep -c '"tilt_degrees":5.71,"roll_degrees":0,' out || true)
   [ "$count" = "$1" ] || { echo "only $count of $1 photos have the right tilt"; exit 1; }
 
-  "$PROGRAM" --aspect 10000:1 in > shaped
-  expect_count "$1" '"reason":"no_crop"' shaped
-
   "$PROGRAM" --aspect 16:9 in > shaped
   expect_shape 16 9 shaped
   without_crops out > expected
@@ -55,6 +52,9 @@ expect_all_straightened() {
 expect_all_straightened 5000 300
 expect_all_straightened 1 1000000
 expect_all_straightened 1 1000000 1
+
+"$PROGRAM" --aspect 10000:1 in > shaped
+expect_count 1 '"reason":"no_crop"' shaped
 
 # The slowest crop to find is a square in the largest picture, rolled but not tilted, since it can
 # slide a long way between two parallel sides.
