@@ -119,43 +119,44 @@ report with it, so its crop is the whole picture and needn't have the shape.
 ## What's proved and what's tested
 These are proved of every report that's made:
 - No segment supports two vanishing points or is listed twice, and one that's ignored or under the
-  least length supports none. Each listed segment aims at its point, before that's rounded for printing.
-- The crop has whole-pixel corners, isn't empty and is on the canvas. `to_original` takes every point
-  of it to a point inside the photo, and `to_corrected` brings some point of the photo to every point
-  of it. A straightened photo's four crop corners are checked on every call, against both matrices,
-  in exact arithmetic on their printed digits. The proof shows that this is enough. The search for a
-  shape is exact, and is proved to need no such check.
-- A photo that's cropped to a shape has exactly that shape, and nothing else in its report changes.
-  No other crop of the shape that's inside by both matrices is larger, or is as large and better placed.
-  The shape sends a photo for review only if there's no such crop. Those two take it that the transform
-  doesn't mirror the picture, which is checked on every call.
+  least length supports none. Each listed segment aims at its point.
+- The crop has whole-pixel corners, isn't empty, is on the canvas and shows no blank area, whichever of
+  the two printed matrices you use. Without `--aspect`, a straightened photo's four crop corners are
+  checked on every call, and the proof shows that this is enough.
+- A photo that's straightened with `--aspect` has a crop of exactly that shape, and nothing else in its
+  report changes. No other crop of the shape that fits is larger, or is as large and better placed.
+  The option sends a photo for review only if none fits. This relies on the transform not mirroring
+  the picture, which is checked on every call.
 - A straightened photo's matrices, tilt and roll are worked out from its vertical's point. Any other
   photo is sent for review, with identity matrices and nothing cropped.
 - A photo without marks is straightened only if its vertical lists at least `--min-verticals` segments
-  that lie on separate lines, and its listed points, before they're rounded for printing, show no more
-  upright direction.
+  that lie on separate lines, and its listed points show no more upright direction. Finding the points
+  is only tested, so if the walls' point is missed, a roof can win though it leans more.
 - If a photo with marks is straightened, its vertical is listed first, every mark supports it, and three
   of them lie on separate lines. That they all aim at it is checked on every call. If it goes for review,
   it lists no points. A report is `marked` just when its photo has marks.
 - Answering a line of input prints exactly once. A photo's report depends only on its line and the
   options.
 
-Those proofs use the program's own geometry, so these are only tested, against separate geometry:
-measuring a length, a lean or the angle between two points, what counts as aiming at a point or as one
-line, and that the matrices stand that point upright. So are the tilt and roll (to 0.75°, given
-`focal_px`), the focal length, that the two matrices undo each other (to a thousandth of a pixel or so,
-and 0.2 at the largest size), that a crop with the photo's own proportions is the largest, reading
-`--aspect` and passing it on, reading and printing JSON, that an id comes back exactly as it was given,
-that each line is answered in order, and that odd input causes no crash.
-
-For marks, it's only tested that a point is found whenever they all aim at one, that it fits them closely
-and no other segment moves it, and that a review gives the right reason. It's also only tested that where
-an ignored segment lies makes no difference.
+Those proofs use the program's own geometry, and its vanishing points before they're rounded for
+printing. These are only tested:
+- The geometry, against a separate version: lengths, leans and angles, what counts as aiming at a point
+  or as one line, and that the matrices stand the vertical upright.
+- The focal length, and the tilt and roll (to 0.75°, in rooms with 20 verticals and `focal_px`).
+- That the two matrices undo each other, to a thousandth of a pixel or so, and 0.2 at the largest size.
+- That a crop without `--aspect` has the photo's own proportions and is the largest, to within 3 pixels.
+- Reading the options and passing them on, and reading and printing JSON, including `plumb` and `ignore`.
+- That an id comes back exactly as it was given, that every photo is answered and in order, and that odd
+  input causes no crash.
+- For marks, that a point is found whenever they all aim at one, that it fits them closely and no other
+  segment moves it, and that a review gives the right reason.
+- That where an ignored segment lies makes no difference.
 
 Nothing proves that a good photo gets straightened, or that the chosen vertical is the walls', and
 sometimes it isn't. Both are measured on simulated rooms, and never on real photos. test/survey.stet
-holds the rates down. These are from other seeds than it uses, with half of the photos giving
+fails if the rates grow too high. The rooms below were drawn from other seeds, and half of them give
 `focal_px`. Up to 30 strays are in every room, and the verticals are often bunched or out of sight.
+Each vertical is one whole segment. Verticals in pieces do much worse, as [REVIEWS.md](REVIEWS.md) shows.
 
 | Rooms | Verticals | Sent for review | Straightened, but the walls lean by 2° or more |
 |-|-|-|-|
