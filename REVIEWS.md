@@ -61,3 +61,84 @@ has five exactly plumb posts, 600 pixels apart and in 12 pieces each, and 20 exa
 - 100,000 awkward marks in one photo, and a 300 MB line. Each took under a second.
 - Byte order marks, CR LF, UTF-16, odd ids, repeated and nested fields, wrong options, a file cut short,
   a link, a folder, a full disk, reports piped back in, and reports appended to the file being read.
+
+## 2027-01-08, at 4b2e50c
+The code is as it was for the review above, so its bugs are still open. Every edge below is whole.
+
+### Bugs, worst first
+**1. A nearly level room is tipped over to suit its roof, if it has some clutter.** This mansard room was
+shot with a tilt of -2° and no roll. Segments 0 to 5 are six long, exact verticals, spread across the
+picture. 6 to 11 are level and run along the ridge, 12 to 24 are the roof's two pitches, and 25 to 39 are
+strays.
+
+    {"id":"ridge","width":4000,"height":3000,"focal_px":2000,"segments":[[227,502,243,1030],[1392,1252,1397,1779],[2000,830,2000,1644],[2007,36,2007,783],[3068,1701,3053,2475],[3472,2219,3454,2902],[68,576,697,1114],[930,2546,1033,1707],[3567,2894,3136,2641],[1435,67,1304,551],[1549,391,1303,921],[40,155,740,1024],[1559,2154,1798,1208],[2287,2324,2462,1539],[3384,1110,3579,86],[1723,1901,1884,1254],[812,1856,1028,1098],[41,2955,333,1986],[451,1890,762,847],[1109,2187,599,2138],[2644,1384,2133,1198],[1169,2014,632,1943],[1576,2676,733,2676],[2483,1313,1928,1110],[1890,1540,1382,1407],[3389,2634,3126,2872],[2473,2111,1851,1913],[2108,1982,2042,2422],[2319,1374,1889,1406],[1478,1638,2217,1645],[872,2085,538,1652],[2037,2118,1941,2003],[1386,2404,530,2881],[416,1017,407,1168],[3159,726,2988,764],[2157,1090,2385,1392],[650,1197,299,620],[864,1314,216,1001],[1991,2206,1276,2533],[2765,2262,2857,1891]]}
+
+- Right: review as `ambiguous_vertical`, or else straightened to the walls, by rule 5 in NOTES.md.
+  README.md's limits excuse a roof that looks more upright than the walls, but this one leans 14° to their
+  2°. It does go for review if the strays are ignored.
+- Got: `straightened`, with a tilt of 4.36° and a roll of -13.59°, so the walls lean by 20°. The walls'
+  point isn't listed.
+- The harm is that of bug 1 above, but nothing is in pieces. README.md's table has such a roof only over 15
+  to 25 verticals. This is how many of 500 drawn rooms were tipped, with the camera about level, a steep
+  pitch of 70° to 80°, and `focal_px`:
+
+| Verticals | No strays | 10 strays | 30 strays | 100 strays |
+|-|-|-|-|-|
+| 5 | 0 | 141 | 449 | 476 |
+| 6 | 0 | 26 | 283 | 467 |
+| 8 | 0 | 0 | 19 | 340 |
+| 10 | 0 | 0 | 1 | 96 |
+
+**2. In a shot up a stairwell, it's the stair rails that are stood upright.** The camera points up by 38°,
+at a flight of 40° that climbs back over it. Segments 0 to 8 are plumb, 9 to 17 are that flight's rails
+and underside, and 18 to 30 are treads and other level edges. There's no noise or clutter.
+
+    {"id":"stairwell","width":4000,"height":3000,"focal_px":2000,"segments":[[1380,2955,1628,1346],[2620,2955,2372,1346],[1754,2439,1811,1626],[2246,2439,2189,1626],[2073,2970,2061,2289],[2077,2574,2064,1935],[2081,2137,2066,1551],[2086,1652,2069,1132],[2090,1110,2072,675],[2080,2971,2097,1272],[2073,2970,2090,1110],[2061,2289,2072,675],[2882,2971,3070,1272],[2807,2970,2996,1110],[2670,2289,2796,675],[2481,2971,2584,1272],[2280,2971,2341,1272],[2681,2971,2827,1272],[1754,2439,2246,2439],[1811,1626,2189,1626],[1831,1346,2169,1346],[2073,2970,2807,2970],[2075,2777,2826,2777],[2077,2574,2847,2574],[2079,2361,2869,2361],[2081,2137,2891,2137],[2083,1901,2915,1901],[2086,1652,2941,1652],[2088,1388,2967,1388],[1193,2970,1927,2970],[2090,1110,2996,1110],[1892,2953,1939,2289],[811,2953,1330,2289],[1338,10,1628,1346],[1193,2970,1374,2990],[2662,10,2372,1346],[2807,2970,2626,2990]]}
+
+- Right: review, as for any deliberate angle. It gets `leans_too_far` without `focal_px`, or with
+  `"plumb":[0,1,2,3]`. SPEC.md says that the vertical is found despite stair rails, and rule 5 allows only
+  README.md's limits. Those let a roof pass for the walls, but let a rail leave them leaning by 8° at most.
+  NOTES.md doesn't count a direction that leans over 35° as vertical, but that doesn't make the rails one.
+- Got: `straightened`, with a tilt of -12°, which is 50° off. The walls lean by 44°. Yet their point is
+  listed, and makes a corner with two other listed points, while the rails' point makes none.
+- Of 1,000 drawn stairwells with `focal_px`, that happened to 355 at tilts of 35° to 40°, and 754 at 40°
+  to 45°. Without it, it also happened to 172 at 30° to 35°, and 12 at 25° to 30°.
+
+**3. Marks at the top and bottom of the picture can be called too close.** This one is slight. A reviewer
+has marked three level edges by mistake, and they're over 1,900 pixels apart from first to last.
+
+    {"id":"level","width":4000,"height":3000,"focal_px":2000,"plumb":[0,1,2],"segments":[[500,400,1500,500],[500,620,1500,700],[500,2600,1500,2500]]}
+
+- Right: `leans_too_far`. README.md keeps `verticals_too_close` for marks that span under a tenth of the
+  diagonal, which is 500 pixels here.
+- Got: `verticals_too_close`, which sends the reviewer after the wrong mistake.
+
+**4. An invalid line loses its id if some other field is repeated.** This one is slight too.
+
+    {"id":"a","x":1,"x":2,"width":0,"height":3,"segments":[]}
+
+- Right: an invalid line with `"id":"a"`. README.md gives the id if it could be read, and NOTES.md skips
+  unknown fields. With a width of 4, the same line's id is read and returned.
+- Got: `{"status":"invalid","line":1,"problem":"\"width\": must be 1 to 100000"}`.
+
+### For the owner to decide
+- **Should furniture be able to use up the 8 points?** Rooms with 10 to 14 good verticals, no strays, and
+  three things set at an angle, such as a rug, a bed and a sofa, got `too_few_verticals` 409 times in
+  1,000. With two such things, none did. Each level direction had 15 to 30 edges. NOTES.md gives the limit
+  of 8, but the reason is untrue, and README.md's limits don't mention it.
+- **Should nearly plumb clutter, such as draped curtains, be a stated limit?** Rooms with no verticals and
+  30 folds, each about 5° off plumb, were straightened 100 times in 1,000. In 74 of those the walls then
+  leaned by 2° to 6°. With strays in all directions, every such room went for review.
+- **Should a wall or mirror that leans by 2° to 8° be one?** With 10 to 20 verticals, it left the walls
+  leaning by 2° to 4° in 45 of 1,000 rooms. In 8 of those it won though it leaned more than the walls.
+
+### Tried, with nothing found
+- 48,000 marked photos of up to 100,000 pixels a side, through the widest and longest lenses, with tilts and
+  rolls from a trillionth of a degree to 35°. Those that were straightened had the right angles and crop
+  proportions, and matrices that undo each other. None crashed, with or without five `--aspect` shapes
+  that included 1:10000 and 9999:10000.
+- Hipped and gabled roofs, stairs at tilts of 10° to 20°, lenses of about 5 mm to 200 mm, and 1,200 strays.
+  None left the walls leaning, with or without `focal_px`.
+- Answers through a pipe that stays open, non-blocking input that comes in parts, and an interrupt or a
+  termination in mid-batch, which left whole lines and a failing exit status.
+- NaN, numbers out of range or in quotes, Latin-1 bytes, two photos on a line, and odd option values.
