@@ -228,6 +228,22 @@ test "a wrong --aspect exits with 2, and answers no photo" with scenarios {
   })
 }
 
+// These are paired in the same way. In each, the walls are easily missed.
+const walls: Str = embed "../test/walls.jsonl"
+const wall_reports: Str = embed "../test/wall_reports.jsonl"
+
+fn expect_wall_report(id: Str) {
+  expect report_on(line_for(id, walls), Thresholds {}, none) == line_for(id, wall_reports)
+}
+
+test "a room whose verticals come in pieces isn't tipped over to suit its roof" {
+  expect_wall_report("mansard-in-pieces")
+}
+
+test "five posts in pieces are enough, and four are listed but too few" {
+  expect_wall_report(each("five-posts", "four-posts"))
+}
+
 fn line_of(room: Photo) -> Text {
   segments = room.segments.map(each => [each.from.x, each.from.y, each.to.x, each.to.y])
   focal = if room.focal_px is some(focal_px) { `"focal_px":` + "{focal_px}," } else { "" }
