@@ -1,7 +1,7 @@
 // Draws whole rooms at random, for tests. The camera, the picture's size, the detector's noise and
 // the number of edges all vary, and half of the photos don't give their focal length.
 import random { Rng }
-import vectors { Vec3, vec3 }
+import vectors { Vec3, vec2, vec3 }
 import ./photo { Frame, Photo }
 import ./scene { Camera, Panel, Scene, across, ahead, climbing, plumb }
 
@@ -19,6 +19,8 @@ pub table Kind   | fewest_verticals: Int | most_verticals: Int | fewest_level: I
   sparse_facing  | 5                     | 10                  | 15                | 0
   ridge_mansard  | 15                    | 25                  | 15                | 0
   bare_mansard   | 0                     | 0                   | 15                | 0
+  broken_mansard | 5                     | 7                   | 6                 | 0
+  broken_posts   | 5                     | 7                   | 10                | 0
 }
 
 pub data Room { camera: Camera, photo: Photo }
@@ -62,6 +64,28 @@ fn facing_camera(edit rng: Rng) -> Camera {
     pan: between(edit rng, -3.0, 3.0),
     tilt: between(edit rng, -18.0, 18.0),
   }
+}
+
+// A camera that's so nearly level that the walls lean less than any roof.
+fn level_camera(edit rng: Rng) -> Camera {
+  Camera {
+    ..any_camera(edit rng),
+    tilt: between(edit rng, -4.0, 4.0),
+    roll: between(edit rng, -2.0, 2.0),
+  }
+}
+
+// Posts that stand across the picture, each of which the detector found in pieces.
+fn with_broken_posts(take scene: Scene, frame: Frame, posts: Int, edit rng: Rng) -> Scene {
+  pieces = count(edit rng, 2, 8)
+  for post in 0..posts {
+    share = 0.15 + 0.7 * (F64(post) + between(edit rng, 0.2, 0.8)) / F64(posts)
+    top = vec2(F64(frame.width) * share, F64(frame.height) * between(edit rng, 0.0, 0.25))
+    length = F64(frame.height) * between(edit rng, 0.35, 0.6)
+    scene = scene.broken_edge(plumb, top, pieces, length / F64(pieces))
+  }
+
+  scene
 }
 
 // The verticals are either strewn over the picture, or on three walls. Then they're often bunched,
@@ -119,8 +143,8 @@ fn with_facing_slope(take scene: Scene, edit rng: Rng) -> Scene {
 }
 
 // A roof with a steep pitch, and a shallow one that's about square to it.
-fn with_mansard(take scene: Scene, toward: Vec3<F64>, edit rng: Rng) -> Scene {
-  steep = between(edit rng, 55.0, 80.0)
+fn with_mansard(take scene: Scene, toward: Vec3<F64>, least_pitch: F64, edit rng: Rng) -> Scene {
+  steep = between(edit rng, least_pitch, 80.0)
   shallow = between(edit rng, 86.0, 94.0) - steep
   scene
     .edges(rising(toward, steep), count(edit rng, 8, 30))
@@ -128,38 +152,50 @@ fn with_mansard(take scene: Scene, toward: Vec3<F64>, edit rng: Rng) -> Scene {
 }
 
 // A mansard roof, and level edges that all run along its ridge, so that only the roof has a corner.
-fn with_ridge_mansard(take scene: Scene, fewest_level: Int, edit rng: Rng) -> Scene {
+fn with_ridge_mansard(
+  take scene: Scene,
+  fewest_level: Int,
+  least_pitch: F64,
+  edit rng: Rng,
+) -> Scene {
   toward = toward_any_wall(edit rng)
   level = scene.edges(toward.cross(plumb), count(edit rng, fewest_level, 30))
-  with_mansard(level, toward, edit rng)
+  with_mansard(level, toward, least_pitch, edit rng)
 }
 
 pub fn draw(kind: Kind, seed: Int) -> Room {
   var rng = random.new(seed)
-  camera = if kind is :facing_slope | :sparse_facing {
-    facing_camera(edit rng)
-  } else {
-    any_camera(edit rng)
+  camera = match kind {
+    :facing_slope | :sparse_facing => facing_camera(edit rng)
+    :broken_mansard => level_camera(edit rng)
+    else => any_camera(edit rng)
   }
 
   noise_px = camera.frame.radius() * between(edit rng, 0.0002, 0.0008)
   verticals = count(edit rng, kind.fewest_verticals, kind.most_verticals)
-  var walls = with_verticals(Scene(camera, rng.below(1 << 32), noise_px), verticals, edit rng)
-  if kind != :ridge_mansard {
+  empty = Scene(camera, rng.below(1 << 32), noise_px)
+  var walls = if kind is :broken_mansard | :broken_posts {
+    with_broken_posts(empty, camera.frame, verticals, edit rng)
+  } else {
+    with_verticals(empty, verticals, edit rng)
+  }
+
+  if kind is not :ridge_mansard | :broken_mansard {
     walls = walls
       .edges(across, count(edit rng, kind.fewest_level, 30))
       .edges(ahead, count(edit rng, kind.fewest_level, 30))
   }
 
   built = match kind {
-    :plain | :leafy => walls
+    :plain | :leafy | :broken_posts => walls
     :stairs => with_stair(walls, edit rng)
     :sloped => with_slope(walls, edit rng)
     :attic | :bare_attic => with_rafters(walls, edit rng)
     :mansard | :sparse_mansard | :bare_mansard => {
-      with_mansard(walls, toward_any_wall(edit rng), edit rng)
+      with_mansard(walls, toward_any_wall(edit rng), 55.0, edit rng)
     }
-    :ridge_mansard => with_ridge_mansard(walls, kind.fewest_level, edit rng)
+    :ridge_mansard => with_ridge_mansard(walls, kind.fewest_level, 55.0, edit rng)
+    :broken_mansard => with_ridge_mansard(walls, kind.fewest_level, 70.0, edit rng)
     :facing_slope | :sparse_facing => with_facing_slope(walls, edit rng)
   }
 

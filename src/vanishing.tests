@@ -64,6 +64,36 @@ test "the pieces of one edge all support its point, and count as one line" {
   expect find(scene.photo(), 100.0) is [only] and only.segments.size == 24 and only.lines.size == 4
 }
 
+fn broken_posts(posts: Int, pieces: Int) -> Scene {
+  var scene = Scene(camera, seed: pieces, noise_px: 0.0)
+  for post in 0..posts {
+    top = vec2(1000.0 + F64(post) * 500.0, 200.0)
+    scene = scene.broken_edge(plumb, top, pieces, 2000.0 / F64(pieces))
+  }
+
+  scene
+}
+
+fn lists_posts(scene: Scene, posts: Int) -> Bool {
+  find(scene.photo(), 100.0).any(point => point.is_toward(plumb) and point.lines.size == posts)
+}
+
+test "posts are listed in any number of pieces, however many level edges there are" {
+  posts = each(4..=6)
+  level = each(6, 30)
+  scene = broken_posts(posts, each(1, 2, 3, 5, 8, 12)).edges(across, level).edges(ahead, level)
+  expect lists_posts(scene, posts)
+}
+
+test "posts are listed if the level edges are in pieces too, even if those make no point" {
+  var scene = broken_posts(5, each(1, 4, 12))
+  for shelf in 0..each(1..=5) {
+    scene = scene.broken_edge(across, vec2(100.0, 200.0 + F64(shelf) * 600.0), 16, 180.0)
+  }
+
+  expect lists_posts(scene, 5)
+}
+
 test "one edge in many pieces has no vanishing point" {
   scene = Scene(camera, each(1..=5)).broken_edge(plumb, vec2(900.0, 100.0), 10)
   expect find(scene.photo(), 100.0).is_empty()
