@@ -34,6 +34,7 @@
 - A segment supports the first vanishing point found that it aims at within 1.5°. At most 8 are found.
 - A point that luck could explain is dropped, and its segments support nothing. So a cluttered photo
   may need more verticals than `--min-verticals`, though fewer if they're long or aim precisely.
+  Before it's dropped, it's judged again without the edges that belong to a later listed point.
 - The pieces of one straight edge count as one vertical, and so do short edges that could be.
   A segment's ends are taken to be off by about 1/4,000 of the diagonal, and by at least half a pixel.
 - If several corners give different focal lengths, the most upright wins, and then the most usual lens.

@@ -134,6 +134,48 @@ fn take_supporters(edit pool: List<Size>, photo: Photo, point: Point) -> List<Si
   supporters
 }
 
+// The edges that a coincidence adds to the clutter. If they're mostly pieces, each line counts
+// once. Otherwise they all count, since a few strays that aim at one point are often in line by
+// luck.
+fn as_strays(lucky: VanishingPoint, photo: Photo) -> List<Edge> {
+  if lucky.segments.size >= 2 * lucky.lines.size { return lucky.lines }
+  searched(photo, lucky.segments)
+}
+
+// Whether luck could explain the point among the strays. An edge that aims better at a `later`
+// point doesn't speak for it, or one broken beam could make a point with a few that it took from
+// the walls.
+fn is_still_lucky(doubted: VanishingPoint, later: [Point], strays: [Edge], photo: Photo) -> Bool {
+  own = searched(photo, doubted.segments)
+    .filter(each => not later.any(point => each.vote(point) > each.vote(doubted.point)))
+  edges = (own + strays).sorted_by(each => -each.length)
+  chance.is_coincidence(doubted.point, edges.first_items(searched_edges))
+}
+
+// Returns the positions of the `doubted` points that are to be dropped, the last first. Each was
+// judged against the whole pool, but a later point's edges weren't clutter after all. That matters
+// most to a few lines in many pieces, which get so many votes that they're found early.
+fn coincidences(
+  found: [VanishingPoint],
+  doubted: [Size],
+  photo: Photo,
+  pool: [Size],
+) -> List<Size> {
+  claim every index in result { doubted.has(index) }
+
+  var lucky = List<Size>(), later = List<Point>(), strays = searched(photo, pool)
+  for index, each in reverse found {
+    if doubted.has(index) and is_still_lucky(each, later, strays, photo) {
+      lucky.push(index)
+      strays += as_strays(each, photo)
+    } else {
+      later.push(each.point)
+    }
+  }
+
+  lucky
+}
+
 // Returns the photo's vanishing points, in the order that they were found. A `marked` point takes
 // the place of the first search, and is believed however few segments aim at it.
 pub fn find(photo: Photo, min_length_px: F64, marked: Point? = none) -> List<VanishingPoint> {
@@ -161,13 +203,14 @@ pub fn find(photo: Photo, min_length_px: F64, marked: Point? = none) -> List<Van
   var pool = usable_segments(photo, min_length_px)
 
   // Every photo starts from the same seed, so its answer never depends on the rest of the batch.
-  var rng = random.new(0), found = List<VanishingPoint>()
+  var rng = random.new(0), found = List<VanishingPoint>(), doubted = List<Size>()
   for search in 0..searches {
     invariant every index in pool { is_usable(photo, index, min_length_px) }
     invariant every each in found {
       every index in pool { not each.segments.has(index) }
     }
 
+    invariant if marked is not none { not doubted.has(0) }
     invariant if search == 0 {
       found.is_empty() and pool == usable_segments(photo, min_length_px)
     } else if marked is some(first) {
@@ -180,9 +223,16 @@ pub fn find(photo: Photo, min_length_px: F64, marked: Point? = none) -> List<Van
     segments = take_supporters(edit pool, photo, point)
 
     // A coincidence's edges stay out of the pool, or the next search would find it again.
-    if given is none and chance.is_coincidence(point, edges) { continue }
+    if given is none and chance.is_coincidence(point, edges) { doubted.push(found.size) }
     lines = edge.separate_lines(longest_first(photo, segments))
     found.push(VanishingPoint { point, segments, lines })
+  }
+
+  for index in coincidences(found, doubted, photo, pool) {
+    invariant every each in found { are_witnesses(each.lines, photo, each.segments) }
+    invariant if marked is some(first) { starts_with_all_of(found, first, photo, min_length_px) }
+
+    _ = found.remove(index)
   }
 
   found

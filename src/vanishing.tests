@@ -74,8 +74,9 @@ fn broken_posts(posts: Int, pieces: Int) -> Scene {
   scene
 }
 
+// A level edge that happens to aim at their point is a line too.
 fn lists_posts(scene: Scene, posts: Int) -> Bool {
-  find(scene.photo(), 100.0).any(point => point.is_toward(plumb) and point.lines.size == posts)
+  find(scene.photo(), 100.0).any(point => point.is_toward(plumb) and point.lines.size >= posts)
 }
 
 test "posts are listed in any number of pieces, however many level edges there are" {
@@ -97,6 +98,12 @@ test "posts are listed if the level edges are in pieces too, even if those make 
 test "one edge in many pieces has no vanishing point" {
   scene = Scene(camera, each(1..=5)).broken_edge(plumb, vec2(900.0, 100.0), 10)
   expect find(scene.photo(), 100.0).is_empty()
+}
+
+test "a beam in many pieces makes no point with the edges of other points" {
+  room = Scene(camera, each(1..=20), noise_px: 0.0).edges(plumb, 9).edges(across, 9).edges(ahead, 9)
+  photo = room.broken_edge(vec3(1.0, 0.5, 0.0), vec2(200.0, 200.0), 14).photo()
+  expect find(photo, 100.0).size == 3
 }
 
 test "one long stray edge doesn't outvote six short ones" {
