@@ -244,6 +244,10 @@ test "five posts in pieces are enough, and four are listed but too few" {
   expect_wall_report(each("five-posts", "four-posts"))
 }
 
+test "clutter that hides a room's verticals doesn't tip it over" {
+  expect_wall_report("cluttered-mansard")
+}
+
 fn line_of(room: Photo) -> Text {
   segments = room.segments.map(each => [each.from.x, each.from.y, each.to.x, each.to.y])
   focal = if room.focal_px is some(focal_px) { `"focal_px":` + "{focal_px}," } else { "" }

@@ -1,3 +1,4 @@
 {"id":"mansard-in-pieces","width":4000,"height":3000,"focal_px":2000,"segments":[[375,1722,386.455,1911.67],[386.455,1911.67,397.91,2101.34],[397.91,2101.34,409.365,2291.01],[409.365,2291.01,420.82,2480.68],[1234,1990,1241.16,2178.33],[1241.16,2178.33,1248.32,2366.66],[1248.32,2366.66,1255.48,2554.99],[1255.48,2554.99,1262.64,2743.32],[2045,1242,2048.105,1434.07],[2048.105,1434.07,2051.21,1626.14],[2051.21,1626.14,2054.315,1818.21],[2054.315,1818.21,2057.42,2010.28],[2817,894,2816.245,1087.81],[2816.245,1087.81,2815.49,1281.62],[2815.49,1281.62,2814.735,1475.43],[2814.735,1475.43,2813.98,1669.24],[3645,388,3640.105,584.34],[3640.105,584.34,3635.21,780.68],[3635.21,780.68,3630.315,977.02],[3630.315,977.02,3625.42,1173.36],[1026,2181,1193.82,1503.24],[3318,2465,3439.98,1781.56],[3681,2801,3795.72,2110.84],[1295,2502,1457.44,1817.82],[3544,2135,3661.46,1458.16],[382,2947,562.7,2253.92],[2909,2736,3039.16,2047.14],[2506,2021,2644.22,1346.44],[2324,908,2465.86,255.7],[3963,583,3368.705,752.74],[1834,373,1556.8,746.68],[2004,446,1646.8,812.7],[1362,2213,1190.65,1751.85],[3274,2470,2765.7,2226.43],[3268,1576,2761.08,1538.05],[367,2780,638.83,2246.09],[3450,328,2877.36,587.92],[3431,2888,3938.825,2826.025],[2137,964,2662.07,1170.57],[1845,2017,2364.72,2081.32],[2868,1463,3264.96,1593.8],[2509,472,2949.04,721.72],[995,66,1487.195,302.265]]}
 {"id":"five-posts","width":160,"height":120,"focal_px":100,"segments":[[11,17,12.2925,28.6325],[12.2925,28.6325,13.585,40.265],[13.585,40.265,14.8775,51.8975],[14.8775,51.8975,16.17,63.53],[16.17,63.53,17.4625,75.1625],[17.4625,75.1625,18.755,86.795],[18.755,86.795,20.0475,98.4275],[20.0475,98.4275,21.34,110.06],[44,9,44.915,21.81],[44.915,21.81,45.83,34.62],[45.83,34.62,46.745,47.43],[46.745,47.43,47.66,60.24],[47.66,60.24,48.575,73.05],[48.575,73.05,49.49,85.86],[49.49,85.86,50.405,98.67],[50.405,98.67,51.32,111.48],[82,18,82.345,30.675],[82.345,30.675,82.69,43.35],[82.69,43.35,83.035,56.025],[83.035,56.025,83.38,68.7],[83.38,68.7,83.725,81.375],[83.725,81.375,84.07,94.05],[84.07,94.05,84.415,106.725],[84.415,106.725,84.76,119.4],[113,10,112.875,23.328125],[112.875,23.328125,112.75,36.65625],[112.75,36.65625,112.625,49.984375],[112.625,49.984375,112.5,63.3125],[112.5,63.3125,112.375,76.640625],[112.375,76.640625,112.25,89.96875],[112.25,89.96875,112.125,103.296875],[112.125,103.296875,112,116.625],[146,14,145.410625,26.204375],[145.410625,26.204375,144.82125,38.40875],[144.82125,38.40875,144.231875,50.613125],[144.231875,50.613125,143.6425,62.8175],[143.6425,62.8175,143.053125,75.021875],[143.053125,75.021875,142.46375,87.22625],[142.46375,87.22625,141.874375,99.430625],[141.874375,99.430625,141.285,111.635],[85,108,113.495,94.88],[4,93,34.8,86.14],[85,54,119.75,51.5],[25,100,54.85,91.6],[56,5,89.6,12.8],[6,15,39.79,19.495],[15,119,47.395,107.375],[77,44,109.34,44],[120,107,150.16,88.73],[71,17,101.6,22.4],[99,95,129,82.76],[102,111,131.89,94.585],[119,6,151.55,17.78],[106,24,74.475,32.45],[21,107,14.04,73.94],[106,40,78.355,42.85],[135,78,106.65,71.7],[46,12,23.8,34.8],[101,80,73.86,71.15],[70,116,48.65,92.9],[29,110,19.5,81.5],[133,104,102.62,90.77],[88,14,56.005,28.58],[71,108,50.54,88.86]]}
 {"id":"four-posts","width":160,"height":120,"focal_px":100,"segments":[[11,17,12.2925,28.6325],[12.2925,28.6325,13.585,40.265],[13.585,40.265,14.8775,51.8975],[14.8775,51.8975,16.17,63.53],[16.17,63.53,17.4625,75.1625],[17.4625,75.1625,18.755,86.795],[18.755,86.795,20.0475,98.4275],[20.0475,98.4275,21.34,110.06],[44,9,44.915,21.81],[44.915,21.81,45.83,34.62],[45.83,34.62,46.745,47.43],[46.745,47.43,47.66,60.24],[47.66,60.24,48.575,73.05],[48.575,73.05,49.49,85.86],[49.49,85.86,50.405,98.67],[50.405,98.67,51.32,111.48],[113,10,112.875,23.328125],[112.875,23.328125,112.75,36.65625],[112.75,36.65625,112.625,49.984375],[112.625,49.984375,112.5,63.3125],[112.5,63.3125,112.375,76.640625],[112.375,76.640625,112.25,89.96875],[112.25,89.96875,112.125,103.296875],[112.125,103.296875,112,116.625],[146,14,145.410625,26.204375],[145.410625,26.204375,144.82125,38.40875],[144.82125,38.40875,144.231875,50.613125],[144.231875,50.613125,143.6425,62.8175],[143.6425,62.8175,143.053125,75.021875],[143.053125,75.021875,142.46375,87.22625],[142.46375,87.22625,141.874375,99.430625],[141.874375,99.430625,141.285,111.635],[85,108,113.495,94.88],[4,93,34.8,86.14],[85,54,119.75,51.5],[25,100,54.85,91.6],[56,5,89.6,12.8],[6,15,39.79,19.495],[15,119,47.395,107.375],[77,44,109.34,44],[120,107,150.16,88.73],[71,17,101.6,22.4],[99,95,129,82.76],[102,111,131.89,94.585],[119,6,151.55,17.78],[106,24,74.475,32.45],[21,107,14.04,73.94],[106,40,78.355,42.85],[135,78,106.65,71.7],[46,12,23.8,34.8],[101,80,73.86,71.15],[70,116,48.65,92.9],[29,110,19.5,81.5],[133,104,102.62,90.77],[88,14,56.005,28.58],[71,108,50.54,88.86]]}
+{"id":"cluttered-mansard","width":4000,"height":3000,"focal_px":2000,"segments":[[375,1722,409.365,2291.01],[1234,1990,1255.48,2554.99],[2045,1242,2054.315,1818.21],[2817,894,2814.735,1475.43],[3645,388,3630.315,977.02],[1026,2181,1235.775,1333.8],[3318,2465,3470.475,1610.7],[3681,2801,3795.72,2110.84],[1295,2502,1498.05,1646.775],[3544,2135,3661.46,1458.16],[382,2947,607.875,2080.65],[2909,2736,3039.16,2047.14],[2506,2021,2678.775,1177.8],[2324,908,2465.86,255.7],[991,1189,1159.52,531.08],[2137,964,2319,147.225],[2868,1463,2998.98,799.6],[490,1602,668.54,935.82],[3837,2782,3920.7,2264.665],[1743,2541,1417.08,1998.6],[2649,1233,1951.6,1311.32],[738,250,941.75,975.625],[161,2443,576.38,1968.28],[3704,2996,3070.4,2615.6],[3695,2333,3076.715,2116.33],[2755,833,1909.5,1122],[237,2769,571.935,2219.01],[2790,1678,1927,1544.5],[3583,2083,2739.135,1857.88],[2658,1462,1940.7,1439.05],[2693,1027,3285.11,1286.42],[2829,50,3414.725,488.025],[323,1375,1142.42,1539.92],[2229,1150,2840.785,1367.465],[1179,2758,1878.58,2729.3],[542,2931,1246.25,2883.75],[3065,1697,3889.415,1923.84],[913,2610,1649.82,2602.02],[1697,129,2324.06,468.36],[2874,2324,2267,2667],[2025,1335,1805,1872],[3313,1700,3655,2532],[2593,341,2791,18],[60,1645,583,1473],[13,874,763,942],[3369,2767,3016,2703],[1146,2820,1503,2771],[3497,1624,3279,1399],[3743,1855,3857,1503],[2641,1421,2935,1681],[3486,76,3895,187],[1063,2287,857,2765],[1878,2622,1122,2947],[730,851,393,1185],[567,618,500,1116],[146,168,98,555],[2389,1185,1816,1870],[531,1201,1085,1689],[3824,197,3534,958],[2984,290,2724,1048],[1225,1698,1719,2100],[1970,1941,1565,2606],[3327,1407,3589,1667],[2814,637,3406,310],[811,905,1093,1019],[2001,2395,1906,1975],[342,1508,510,2392],[2397,682,1929,898],[261,2875,867,2981],[1050,848,482,152],[3266,884,3007,630],[1877,1548,1363,2156],[429,2442,816,2400],[2029,2782,2457,2536],[2041,2042,1496,1423],[2223,2497,2501,2369],[2890,1303,3023,1011],[1887,1520,1047,1494],[3059,1746,3411,1510]]}
