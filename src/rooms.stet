@@ -21,6 +21,7 @@ pub table Kind   | fewest_verticals: Int | most_verticals: Int | fewest_level: I
   bare_mansard   | 0                     | 0                   | 15                | 0
   broken_mansard | 5                     | 7                   | 6                 | 0
   broken_posts   | 5                     | 7                   | 10                | 0
+  messy_mansard  | 5                     | 8                   | 6                 | 0
 }
 
 pub data Room { camera: Camera, photo: Photo }
@@ -167,7 +168,7 @@ pub fn draw(kind: Kind, seed: Int) -> Room {
   var rng = random.new(seed)
   camera = match kind {
     :facing_slope | :sparse_facing => facing_camera(edit rng)
-    :broken_mansard => level_camera(edit rng)
+    :broken_mansard | :messy_mansard => level_camera(edit rng)
     else => any_camera(edit rng)
   }
 
@@ -180,7 +181,7 @@ pub fn draw(kind: Kind, seed: Int) -> Room {
     with_verticals(empty, verticals, edit rng)
   }
 
-  if kind is not :ridge_mansard | :broken_mansard {
+  if kind is not :ridge_mansard | :broken_mansard | :messy_mansard {
     walls = walls
       .edges(across, count(edit rng, kind.fewest_level, 30))
       .edges(ahead, count(edit rng, kind.fewest_level, 30))
@@ -196,6 +197,7 @@ pub fn draw(kind: Kind, seed: Int) -> Room {
     }
     :ridge_mansard => with_ridge_mansard(walls, kind.fewest_level, 55.0, edit rng)
     :broken_mansard => with_ridge_mansard(walls, kind.fewest_level, 70.0, edit rng)
+    :messy_mansard => with_ridge_mansard(walls, kind.fewest_level, 70.0, edit rng).clutter(15)
     :facing_slope | :sparse_facing => with_facing_slope(walls, edit rng)
   }
 

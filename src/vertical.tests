@@ -158,3 +158,39 @@ test "two families of edges that are a few degrees apart can't both be plumb" {
 
   expect vertical_of(posts) fails :ambiguous_vertical
 }
+
+const nearly_level = Camera { pan: 25.0, tilt: -3.0, roll: 1.0 }
+
+// A cluttered room whose only corner is its roof's. The steep pitch leans by about 12 degrees.
+fn cluttered_roof(seed: Int) -> Scene {
+  Scene(nearly_level, seed, noise_px: 0.0)
+    .edges(across, 20)
+    .edges(climbing(75.0), 20)
+    .edges(climbing(-15.0), 20)
+    .clutter(40)
+}
+
+// Five edges, on the side of the picture where they can't be taken for the roof's.
+fn with_faint(take scene: Scene, direction: Direction, length_px: F64 = 500.0) -> Scene {
+  for post in 0..5 {
+    top = vec2(2000.0 + F64(post) * 400.0, 900.0 + F64(post % 2) * 900.0)
+    scene = scene.broken_edge(direction, top, 1, length_px)
+  }
+
+  scene
+}
+
+test "faint edges are a rival if they're more upright, though they make no corner" {
+  roof = cluttered_roof(each(1..=10))
+  expect vertical_of(with_faint(roof, climbing(each(85.0, 90.0, 96.0)))) fails :ambiguous_vertical
+}
+
+test "faint edges that make no corner are no rival if they lean more" {
+  chosen = vertical_of(with_faint(cluttered_roof(each(1..=10)), climbing(105.0)))
+  expect lens.degrees_between(chosen, nearly_level.sees(climbing(75.0))) < 0.5
+}
+
+test "faint verticals aren't hidden by stronger faint edges that are no rival" {
+  scene = with_faint(cluttered_roof(each(1..=10)), climbing(each(79.5, 105.0)), 800.0)
+  expect vertical_of(with_faint(scene, plumb)) fails :ambiguous_vertical
+}

@@ -22,8 +22,9 @@ table limits(kind: Kind) -> Limits {
   :sparse_facing  => Limits { rooms: 1000, leaning: 13, reviewed: 575 }
   :ridge_mansard  => Limits { rooms: 1000, leaning: 29, reviewed: 775 }
   :bare_mansard   => Limits { rooms: 1000, leaning: 30, reviewed: 1000 }
-  :broken_mansard => Limits { rooms: 1000, leaning: 143, reviewed: 815 }
+  :broken_mansard => Limits { rooms: 1000, leaning: 1, reviewed: 958 }
   :broken_posts   => Limits { rooms: 1000, leaning: 0, reviewed: 500 }
+  :messy_mansard  => Limits { rooms: 1000, leaning: 54, reviewed: 922 }
 }
 
 data Limits { rooms: Int, leaning: Int, reviewed: Int }
