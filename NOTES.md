@@ -51,7 +51,8 @@
 - One that a corner confirms has to lean 10° less than any rival that makes a corner too, as a mansard
   roof does, and have no such rival that leans under 20°. With no `focal_px`, a corner through any lens
   of about 10 mm to 54 mm counts. The room goes for review even if it would have come out right.
-- Edges that are too few to be listed as a vanishing point can still be either kind of rival.
+- Edges that are too few to be listed as a vanishing point can still be either kind of rival. They're
+  always one if their own direction is more upright, and it takes less if it leans over 10° less.
 - A more upright direction is the reason for review only if there's no other, apart from `no_crop`.
   Leans within a billionth of a degree are equal, so that rounding doesn't break a tie.
 - A direction that leans over 35° isn't counted as vertical at all.

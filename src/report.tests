@@ -48,6 +48,15 @@ fn has_more_upright_clutter(report: Report, listed: [Vec3<F64>], walls: Vec3<F64
   false
 }
 
+// Whether the edges that support no point hint at a more upright direction than the walls'.
+fn has_faint_upright_clutter(photo: Photo, camera: Camera, walls: Vec3<F64>) -> Bool {
+  true_lens = Lens { focal: camera.focal_px / camera.frame.radius() }
+  leftovers = vanishing.leftovers(photo, 100.0, vanishing.find(photo, 100.0))
+  lean = degrees_apart(walls, plumb)
+  second_look.faint_directions(leftovers, lean, true_lens)
+    .any(faint => { shows_more_upright([faint], walls, -printing_error) })
+}
+
 test "a cluttered room with a slope is straightened, unless it shows a rival to its walls" (
   pan: Pan,
   tilt: Tilt,
@@ -65,6 +74,10 @@ test "clutter that makes a corner with a slope may cause a needless review" {
 
 test "clutter whose point leans less than the walls' may cause a needless review" {
   check_cluttered_room(Camera { pan: 44.0, tilt: -3.0, roll: -3.0 }, 42, 32538)
+}
+
+test "clutter that hints at a more upright direction may cause a needless review" {
+  check_cluttered_room(Camera { pan: 45.0, tilt: -13.0, roll: 1.0 }, 32, 1980)
 }
 
 test "noise and strays may leave a cluttered room leaning by just over half a degree" {
@@ -87,6 +100,7 @@ fn check_cluttered_room(camera: Camera, pitch: Pitch, seed: u16) {
     expect report.verdict.value == :review(Review { reason: :ambiguous_vertical })
     expect shows_more_upright(listed, walls, -printing_error)
       or has_clutter_corner(photo, camera, slope)
+      or has_faint_upright_clutter(photo, camera, walls)
     return
   }
 

@@ -21,6 +21,11 @@ const clear_win = 0.5
 // would give this many times. Those are counted in all directions, and few of them are upright.
 const faint_luck = 30.0
 
+// Hardly any lucky point leans this many degrees less than the vertical, so one that does may be
+// fainter still.
+const far_more_upright = 10.0
+const faintest_luck = 300.0
+
 // The edges that could run within that many degrees of the direction.
 fn passing_near(
   edges: [Edge],
@@ -38,6 +43,10 @@ fn meetings(longest_first: [Edge]) -> List<Point> {
   }
 
   points
+}
+
+fn upright_meetings(longest_first: [Edge], max_lean: F64, camera_lens: Lens) -> List<Point> {
+  meetings(longest_first).filter(point => lens.lean(camera_lens.direction(point)) < max_lean)
 }
 
 // A stair rail's many pieces get just one vote here.
@@ -76,7 +85,20 @@ pub fn has_close_fit(
 // in.
 pub fn faint_upright(leftovers: [Edge], max_lean: F64, camera_lens: Lens) -> Point? {
   edges = passing_near(leftovers, lens.upright, max_lean, camera_lens)
-  candidates = meetings(edges).filter(point => lens.lean(camera_lens.direction(point)) < max_lean)
+  candidates = upright_meetings(edges, max_lean, camera_lens)
   point = edge.fit(try candidates.max_by(each => edge.consensus(each, edges)), edges)
   if chance.luck(point, leftovers) <= faint_luck { point } else { none }
+}
+
+// Every direction that the leftover edges hint at, where two of them meet more upright than a
+// vertical that leans by `chosen_lean` degrees. The likeliest alone could hide a rival.
+pub fn faint_directions(leftovers: [Edge], chosen_lean: F64, camera_lens: Lens) -> List<Direction> {
+  edges = passing_near(leftovers, lens.upright, chosen_lean, camera_lens)
+  upright_meetings(edges, chosen_lean, camera_lens).filter_map(meeting => {
+    point = edge.fit(meeting, edges)
+    direction = camera_lens.direction(point)
+    lead = chosen_lean - lens.lean(direction)
+    most_luck = if lead > far_more_upright { faintest_luck } else { faint_luck }
+    if chance.luck(point, leftovers) <= most_luck { direction } else { none }
+  })
 }

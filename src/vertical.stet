@@ -77,6 +77,13 @@ fn has_rival_corner(chosen: Point, points: [Point], possible_lenses: [Lens]) -> 
   })
 }
 
+// Edges that are too faint to be listed can show a more upright direction too.
+fn is_faintly_outranked(chosen: Direction, leftovers: [Edge], camera_lens: Lens) -> Bool {
+  lean_limit = lean(chosen) - same_lean
+  faint = second_look.faint_directions(leftovers, lean_limit, camera_lens)
+  faint.any(other => is_rival(other, chosen, lean_limit))
+}
+
 // How far apart the lines pass the picture's center, with `strays` of them left out on each side.
 pub fn span(lines: [Edge], strays: Size = 0) -> F64 {
   offsets = lines
@@ -183,6 +190,7 @@ pub fn choose(
 
   // Even a corner may be a roof's, so nothing is believed over a direction that's more upright.
   if has_rival(all[index], all, lean(all[index]) - same_lean) { fail Doubt.ambiguous_vertical }
+  if is_faintly_outranked(all[index], leftovers, camera_lens) { fail Doubt.ambiguous_vertical }
 
   index
 }

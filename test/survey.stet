@@ -11,15 +11,15 @@ const visible_lean = 2.0
 // A bare attic or mansard has too few verticals, so any number of those may go for review.
 table limits(kind: Kind) -> Limits {
   :plain          => Limits { rooms: 3000, leaning: 2, reviewed: 360 }
-  :stairs         => Limits { rooms: 3000, leaning: 5, reviewed: 460 }
-  :sloped         => Limits { rooms: 2000, leaning: 8, reviewed: 685 }
+  :stairs         => Limits { rooms: 3000, leaning: 4, reviewed: 465 }
+  :sloped         => Limits { rooms: 2000, leaning: 8, reviewed: 690 }
   :attic          => Limits { rooms: 2000, leaning: 2, reviewed: 725 }
   :bare_attic     => Limits { rooms: 1000, leaning: 8, reviewed: 1000 }
   :leafy          => Limits { rooms: 200, leaning: 0, reviewed: 12 }
-  :mansard        => Limits { rooms: 2000, leaning: 1, reviewed: 655 }
-  :facing_slope   => Limits { rooms: 2000, leaning: 0, reviewed: 549 }
-  :sparse_mansard => Limits { rooms: 1000, leaning: 7, reviewed: 601 }
-  :sparse_facing  => Limits { rooms: 1000, leaning: 13, reviewed: 575 }
+  :mansard        => Limits { rooms: 2000, leaning: 1, reviewed: 663 }
+  :facing_slope   => Limits { rooms: 2000, leaning: 0, reviewed: 570 }
+  :sparse_mansard => Limits { rooms: 1000, leaning: 6, reviewed: 606 }
+  :sparse_facing  => Limits { rooms: 1000, leaning: 9, reviewed: 580 }
   :ridge_mansard  => Limits { rooms: 1000, leaning: 29, reviewed: 775 }
   :bare_mansard   => Limits { rooms: 1000, leaning: 30, reviewed: 1000 }
   :broken_mansard => Limits { rooms: 1000, leaning: 1, reviewed: 958 }
