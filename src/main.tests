@@ -248,6 +248,14 @@ test "clutter that hides a room's verticals doesn't tip it over" {
   expect_wall_report("cluttered-mansard")
 }
 
+test "a shot up a stairwell isn't straightened to the rails, with or without its focal length" {
+  expect_wall_report(each("up-the-stairs", "no-lens"))
+}
+
+test "a room whose only corner is its gable's needs marks, or a corner of its own" {
+  expect_wall_report(each("gable", "gable-marked", "gable-with-end-wall"))
+}
+
 fn line_of(room: Photo) -> Text {
   segments = room.segments.map(each => [each.from.x, each.from.y, each.to.x, each.to.y])
   focal = if room.focal_px is some(focal_px) { `"focal_px":` + "{focal_px}," } else { "" }

@@ -2,3 +2,8 @@
 {"id":"five-posts","width":160,"height":120,"focal_px":100,"segments":[[11,17,12.2925,28.6325],[12.2925,28.6325,13.585,40.265],[13.585,40.265,14.8775,51.8975],[14.8775,51.8975,16.17,63.53],[16.17,63.53,17.4625,75.1625],[17.4625,75.1625,18.755,86.795],[18.755,86.795,20.0475,98.4275],[20.0475,98.4275,21.34,110.06],[44,9,44.915,21.81],[44.915,21.81,45.83,34.62],[45.83,34.62,46.745,47.43],[46.745,47.43,47.66,60.24],[47.66,60.24,48.575,73.05],[48.575,73.05,49.49,85.86],[49.49,85.86,50.405,98.67],[50.405,98.67,51.32,111.48],[82,18,82.345,30.675],[82.345,30.675,82.69,43.35],[82.69,43.35,83.035,56.025],[83.035,56.025,83.38,68.7],[83.38,68.7,83.725,81.375],[83.725,81.375,84.07,94.05],[84.07,94.05,84.415,106.725],[84.415,106.725,84.76,119.4],[113,10,112.875,23.328125],[112.875,23.328125,112.75,36.65625],[112.75,36.65625,112.625,49.984375],[112.625,49.984375,112.5,63.3125],[112.5,63.3125,112.375,76.640625],[112.375,76.640625,112.25,89.96875],[112.25,89.96875,112.125,103.296875],[112.125,103.296875,112,116.625],[146,14,145.410625,26.204375],[145.410625,26.204375,144.82125,38.40875],[144.82125,38.40875,144.231875,50.613125],[144.231875,50.613125,143.6425,62.8175],[143.6425,62.8175,143.053125,75.021875],[143.053125,75.021875,142.46375,87.22625],[142.46375,87.22625,141.874375,99.430625],[141.874375,99.430625,141.285,111.635],[85,108,113.495,94.88],[4,93,34.8,86.14],[85,54,119.75,51.5],[25,100,54.85,91.6],[56,5,89.6,12.8],[6,15,39.79,19.495],[15,119,47.395,107.375],[77,44,109.34,44],[120,107,150.16,88.73],[71,17,101.6,22.4],[99,95,129,82.76],[102,111,131.89,94.585],[119,6,151.55,17.78],[106,24,74.475,32.45],[21,107,14.04,73.94],[106,40,78.355,42.85],[135,78,106.65,71.7],[46,12,23.8,34.8],[101,80,73.86,71.15],[70,116,48.65,92.9],[29,110,19.5,81.5],[133,104,102.62,90.77],[88,14,56.005,28.58],[71,108,50.54,88.86]]}
 {"id":"four-posts","width":160,"height":120,"focal_px":100,"segments":[[11,17,12.2925,28.6325],[12.2925,28.6325,13.585,40.265],[13.585,40.265,14.8775,51.8975],[14.8775,51.8975,16.17,63.53],[16.17,63.53,17.4625,75.1625],[17.4625,75.1625,18.755,86.795],[18.755,86.795,20.0475,98.4275],[20.0475,98.4275,21.34,110.06],[44,9,44.915,21.81],[44.915,21.81,45.83,34.62],[45.83,34.62,46.745,47.43],[46.745,47.43,47.66,60.24],[47.66,60.24,48.575,73.05],[48.575,73.05,49.49,85.86],[49.49,85.86,50.405,98.67],[50.405,98.67,51.32,111.48],[113,10,112.875,23.328125],[112.875,23.328125,112.75,36.65625],[112.75,36.65625,112.625,49.984375],[112.625,49.984375,112.5,63.3125],[112.5,63.3125,112.375,76.640625],[112.375,76.640625,112.25,89.96875],[112.25,89.96875,112.125,103.296875],[112.125,103.296875,112,116.625],[146,14,145.410625,26.204375],[145.410625,26.204375,144.82125,38.40875],[144.82125,38.40875,144.231875,50.613125],[144.231875,50.613125,143.6425,62.8175],[143.6425,62.8175,143.053125,75.021875],[143.053125,75.021875,142.46375,87.22625],[142.46375,87.22625,141.874375,99.430625],[141.874375,99.430625,141.285,111.635],[85,108,113.495,94.88],[4,93,34.8,86.14],[85,54,119.75,51.5],[25,100,54.85,91.6],[56,5,89.6,12.8],[6,15,39.79,19.495],[15,119,47.395,107.375],[77,44,109.34,44],[120,107,150.16,88.73],[71,17,101.6,22.4],[99,95,129,82.76],[102,111,131.89,94.585],[119,6,151.55,17.78],[106,24,74.475,32.45],[21,107,14.04,73.94],[106,40,78.355,42.85],[135,78,106.65,71.7],[46,12,23.8,34.8],[101,80,73.86,71.15],[70,116,48.65,92.9],[29,110,19.5,81.5],[133,104,102.62,90.77],[88,14,56.005,28.58],[71,108,50.54,88.86]]}
 {"id":"cluttered-mansard","width":4000,"height":3000,"focal_px":2000,"segments":[[375,1722,409.365,2291.01],[1234,1990,1255.48,2554.99],[2045,1242,2054.315,1818.21],[2817,894,2814.735,1475.43],[3645,388,3630.315,977.02],[1026,2181,1235.775,1333.8],[3318,2465,3470.475,1610.7],[3681,2801,3795.72,2110.84],[1295,2502,1498.05,1646.775],[3544,2135,3661.46,1458.16],[382,2947,607.875,2080.65],[2909,2736,3039.16,2047.14],[2506,2021,2678.775,1177.8],[2324,908,2465.86,255.7],[991,1189,1159.52,531.08],[2137,964,2319,147.225],[2868,1463,2998.98,799.6],[490,1602,668.54,935.82],[3837,2782,3920.7,2264.665],[1743,2541,1417.08,1998.6],[2649,1233,1951.6,1311.32],[738,250,941.75,975.625],[161,2443,576.38,1968.28],[3704,2996,3070.4,2615.6],[3695,2333,3076.715,2116.33],[2755,833,1909.5,1122],[237,2769,571.935,2219.01],[2790,1678,1927,1544.5],[3583,2083,2739.135,1857.88],[2658,1462,1940.7,1439.05],[2693,1027,3285.11,1286.42],[2829,50,3414.725,488.025],[323,1375,1142.42,1539.92],[2229,1150,2840.785,1367.465],[1179,2758,1878.58,2729.3],[542,2931,1246.25,2883.75],[3065,1697,3889.415,1923.84],[913,2610,1649.82,2602.02],[1697,129,2324.06,468.36],[2874,2324,2267,2667],[2025,1335,1805,1872],[3313,1700,3655,2532],[2593,341,2791,18],[60,1645,583,1473],[13,874,763,942],[3369,2767,3016,2703],[1146,2820,1503,2771],[3497,1624,3279,1399],[3743,1855,3857,1503],[2641,1421,2935,1681],[3486,76,3895,187],[1063,2287,857,2765],[1878,2622,1122,2947],[730,851,393,1185],[567,618,500,1116],[146,168,98,555],[2389,1185,1816,1870],[531,1201,1085,1689],[3824,197,3534,958],[2984,290,2724,1048],[1225,1698,1719,2100],[1970,1941,1565,2606],[3327,1407,3589,1667],[2814,637,3406,310],[811,905,1093,1019],[2001,2395,1906,1975],[342,1508,510,2392],[2397,682,1929,898],[261,2875,867,2981],[1050,848,482,152],[3266,884,3007,630],[1877,1548,1363,2156],[429,2442,816,2400],[2029,2782,2457,2536],[2041,2042,1496,1423],[2223,2497,2501,2369],[2890,1303,3023,1011],[1887,1520,1047,1494],[3059,1746,3411,1510]]}
+{"id":"up-the-stairs","width":4000,"height":3000,"focal_px":2000,"segments":[[3458,1577,3057.05,851.825],[2094,1990,2071.91,1273.25],[1466,2389,1599.5,1526.75],[894,2067,1109.67,1457.235],[1026,2181,1284.11,1322.135],[3318,2465,3014.86,1654.25],[3681,2801,3403.635,2163.935],[1295,2502,1450.1,1718.36],[3544,2135,3379.525,2799.65],[2506,2021,2396.275,2873.72],[1364,999,1362.96,1798.84],[2882,257,2790.14,901.4],[2324,908,2260.755,1563.785],[1178,1822,1190.11,2464.25],[3268,1576,3133.81,2235.47],[991,1189,1014.4,1826.52],[2137,964,2070.19,1816.805],[3890,1717,3686.88,2459.4],[1845,2017,2574.125,2043.15],[2868,1463,3430.84,1495],[2509,472,3221.525,536.775],[995,66,1745.375,140.925],[479,2889,1089.62,2892.48],[3254,698,3947.9,757.125],[772,2483,1679.14,2500.4],[490,1602,1100.4,1631.22],[88,797,1015.66,864.98],[2649,1233,3358.025,1278.75],[2755,833,3602.65,899.9],[2829,50,3533.525,125.325],[2909,2759,3611.525,2766.6],[2874,2324,2391.76,2649.16],[2712,2904,2207.64,2989.86],[645,1828,1052.88,2272.6],[0,159,311.15,667.2],[1278,1912,1480.5,2378.155],[3369,1700,2963.295,2047.565]]}
+{"id":"no-lens","width":4000,"height":3000,"segments":[[3458,1577,3057.05,851.825],[2094,1990,2071.91,1273.25],[1466,2389,1599.5,1526.75],[894,2067,1109.67,1457.235],[1026,2181,1284.11,1322.135],[3318,2465,3014.86,1654.25],[3681,2801,3403.635,2163.935],[1295,2502,1450.1,1718.36],[3544,2135,3379.525,2799.65],[2506,2021,2396.275,2873.72],[1364,999,1362.96,1798.84],[2882,257,2790.14,901.4],[2324,908,2260.755,1563.785],[1178,1822,1190.11,2464.25],[3268,1576,3133.81,2235.47],[991,1189,1014.4,1826.52],[2137,964,2070.19,1816.805],[3890,1717,3686.88,2459.4],[1845,2017,2574.125,2043.15],[2868,1463,3430.84,1495],[2509,472,3221.525,536.775],[995,66,1745.375,140.925],[479,2889,1089.62,2892.48],[3254,698,3947.9,757.125],[772,2483,1679.14,2500.4],[490,1602,1100.4,1631.22],[88,797,1015.66,864.98],[2649,1233,3358.025,1278.75],[2755,833,3602.65,899.9],[2829,50,3533.525,125.325],[2909,2759,3611.525,2766.6],[2874,2324,2391.76,2649.16],[2712,2904,2207.64,2989.86],[645,1828,1052.88,2272.6],[0,159,311.15,667.2],[1278,1912,1480.5,2378.155],[3369,1700,2963.295,2047.565]]}
+{"id":"gable","width":160,"height":120,"focal_px":100,"segments":[[11,17,17.58,76.22],[27,9,33.24,77.32],[45,40,49.8,105.84],[66,33,68.535,86.95],[81,51,82.92,115.96],[99,18,99.48,85.6],[113,10,112.36,78.24],[129,37,127.08,103.08],[148,56,144.99,112.49],[98,40,57.34,44.815],[74,23,40.98,39.51],[33,112,26.73,76.09],[9,107,16.8,72.2],[138,87,100.88,74.84],[60,108,39.86,76.73],[150,105,109.04,87.08],[85,108,57.91,82.63],[4,93,29.5,65.8],[56,47,84.52,15.49],[85,54,111.28,20.28],[25,100,48.715,72.205],[136,77,156.16,40.52],[139,54,159.625,18.875],[66,8,85.75,32.875],[77,44,99.785,69.265],[15,64,43.215,83.305],[100,25,118.6,52.3],[145,21,159.615,55.41]]}
+{"id":"gable-marked","width":160,"height":120,"focal_px":100,"plumb":[0,4,8],"segments":[[11,17,17.58,76.22],[27,9,33.24,77.32],[45,40,49.8,105.84],[66,33,68.535,86.95],[81,51,82.92,115.96],[99,18,99.48,85.6],[113,10,112.36,78.24],[129,37,127.08,103.08],[148,56,144.99,112.49],[98,40,57.34,44.815],[74,23,40.98,39.51],[33,112,26.73,76.09],[9,107,16.8,72.2],[138,87,100.88,74.84],[60,108,39.86,76.73],[150,105,109.04,87.08],[85,108,57.91,82.63],[4,93,29.5,65.8],[56,47,84.52,15.49],[85,54,111.28,20.28],[25,100,48.715,72.205],[136,77,156.16,40.52],[139,54,159.625,18.875],[66,8,85.75,32.875],[77,44,99.785,69.265],[15,64,43.215,83.305],[100,25,118.6,52.3],[145,21,159.615,55.41]]}
+{"id":"gable-with-end-wall","width":160,"height":120,"focal_px":100,"segments":[[11,17,17.58,76.22],[27,9,33.24,77.32],[45,40,49.8,105.84],[66,33,68.535,86.95],[81,51,82.92,115.96],[99,18,99.48,85.6],[113,10,112.36,78.24],[129,37,127.08,103.08],[148,56,144.99,112.49],[98,40,57.34,44.815],[74,23,40.98,39.51],[33,112,26.73,76.09],[9,107,16.8,72.2],[138,87,100.88,74.84],[60,108,39.86,76.73],[150,105,109.04,87.08],[85,108,57.91,82.63],[4,93,29.5,65.8],[56,47,84.52,15.49],[85,54,111.28,20.28],[25,100,48.715,72.205],[136,77,156.16,40.52],[139,54,159.625,18.875],[66,8,85.75,32.875],[77,44,99.785,69.265],[15,64,43.215,83.305],[100,25,118.6,52.3],[145,21,159.615,55.41],[52,98,76.24,91.4],[40,108,64.61,100.525],[79,83,106.125,76.8],[64,19,92.5,22.6]]}
