@@ -169,6 +169,12 @@ pub fn estimate(photo: Photo, thresholds: Thresholds = Thresholds {}) -> Report 
     vertical.is_most_upright(exact[found.vertical].point, exact, used_lens)
   }
 
+  // Nor is one straightened if its listed points make a corner and its vertical is in none.
+  claim if not photo.has_marks() and result.verdict.value is :straightened(found) {
+    used_lens = focal.lens_for(photo, exact.map(each => each.point)).0
+    vertical.is_in_corner_if_any(exact[found.vertical].point, exact, used_lens)
+  }
+
   frame = photo.frame
   min_length_px = thresholds.min_length_px(frame)
   marked = marks.vertical_point(photo, min_length_px) catch doubt {

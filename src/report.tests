@@ -311,6 +311,22 @@ test "a straightened photo's printed points show no more upright direction" {
   expect not shows_more_upright(listed, listed[found.vertical], printing_error)
 }
 
+// Whether two of the directions are at least `degrees` from this one, and from each other.
+fn shows_corner(listed: [Vec3<F64>], a: Vec3<F64>, degrees: F64) -> Bool {
+  square = listed.filter(other => degrees_apart(a, other) >= degrees)
+  square.any(b => square.any(c => degrees_apart(b, c) >= degrees))
+}
+
+test "if a straightened photo's printed points make a corner, its vertical is in one" {
+  set_time_limit(120s)
+  photo = rooms.draw(each(Kind.all), each(0..25)).photo
+  report = estimate(photo)
+  :straightened(found) = report.verdict.value else return
+  listed = printed_directions(report, photo.frame, found.focal_px)
+  expect shows_corner(listed, listed[found.vertical], 87.0 - printing_error)
+    or not listed.any(other => shows_corner(listed, other, 87.0 + printing_error))
+}
+
 type Posts = Int where 2 <= it <= 6
 type Pieces = Int where 1 <= it <= 12
 type PieceLength = Int where 101 <= it <= 190

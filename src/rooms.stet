@@ -22,6 +22,7 @@ pub table Kind   | fewest_verticals: Int | most_verticals: Int | fewest_level: I
   broken_mansard | 5                     | 7                   | 6                 | 0
   broken_posts   | 5                     | 7                   | 10                | 0
   messy_mansard  | 5                     | 8                   | 6                 | 0
+  stairwell      | 8                     | 25                  | 10                | 0
 }
 
 pub data Room { camera: Camera, photo: Photo }
@@ -76,6 +77,15 @@ fn level_camera(edit rng: Rng) -> Camera {
   }
 }
 
+// A camera that looks up a stairwell, more steeply than we correct.
+fn steep_camera(edit rng: Rng) -> Camera {
+  Camera {
+    ..any_camera(edit rng),
+    pan: between(edit rng, -10.0, 10.0),
+    tilt: between(edit rng, 25.0, 45.0),
+  }
+}
+
 // Posts that stand across the picture, each of which the detector found in pieces.
 fn with_broken_posts(take scene: Scene, frame: Frame, posts: Int, edit rng: Rng) -> Scene {
   pieces = count(edit rng, 2, 8)
@@ -115,6 +125,11 @@ fn with_stair(take scene: Scene, edit rng: Rng) -> Scene {
 // The direction that climbs at a pitch, toward a level direction.
 fn rising(toward: Vec3<F64>, degrees: F64) -> Vec3<F64> {
   toward.scale(degrees.to_radians().cos()) - plumb.scale(degrees.to_radians().sin())
+}
+
+// The rails and the underside of a flight that climbs back over the camera.
+fn with_flight_overhead(take scene: Scene, edit rng: Rng) -> Scene {
+  scene.edges(rising(-ahead, between(edit rng, 30.0, 45.0)), count(edit rng, 8, 25))
 }
 
 // Steep rafters that climb from a side wall, either strewn over the picture or only over that wall.
@@ -169,6 +184,7 @@ pub fn draw(kind: Kind, seed: Int) -> Room {
   camera = match kind {
     :facing_slope | :sparse_facing => facing_camera(edit rng)
     :broken_mansard | :messy_mansard => level_camera(edit rng)
+    :stairwell => steep_camera(edit rng)
     else => any_camera(edit rng)
   }
 
@@ -198,6 +214,7 @@ pub fn draw(kind: Kind, seed: Int) -> Room {
     :ridge_mansard => with_ridge_mansard(walls, kind.fewest_level, 55.0, edit rng)
     :broken_mansard => with_ridge_mansard(walls, kind.fewest_level, 70.0, edit rng)
     :messy_mansard => with_ridge_mansard(walls, kind.fewest_level, 70.0, edit rng).clutter(15)
+    :stairwell => with_flight_overhead(walls, edit rng)
     :facing_slope | :sparse_facing => with_facing_slope(walls, edit rng)
   }
 

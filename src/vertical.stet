@@ -141,6 +141,26 @@ pub spec fn is_most_upright(point: Point, points: [VanishingPoint], camera_lens:
   }
 }
 
+// Two of the points are within 3 degrees of square to this one, and to each other.
+spec fn is_in_corner(point: Point, points: [VanishingPoint], camera_lens: Lens) -> Bool {
+  a = camera_lens.direction(point)
+  any second in points {
+    any third in points {
+      b = camera_lens.direction(second.point)
+      c = camera_lens.direction(third.point)
+      lens.degrees_between(a, b) >= 87.0
+        and lens.degrees_between(b, c) >= 87.0
+        and lens.degrees_between(a, c) >= 87.0
+    }
+  }
+}
+
+// The point is in a corner, or else none of them is.
+pub spec fn is_in_corner_if_any(point: Point, points: [VanishingPoint], camera_lens: Lens) -> Bool {
+  is_in_corner(point, points, camera_lens)
+    or every other in points { not is_in_corner(other.point, points, camera_lens) }
+}
+
 // Returns the position of the vertical vanishing point, or fails with the reason to doubt it.
 pub fn choose(
   points: [VanishingPoint],
@@ -154,6 +174,9 @@ pub fn choose(
   }
 
   claim if succeeds { is_most_upright(points[result].point, points, camera_lens) }
+  claim if succeeds {
+    is_in_corner_if_any(points[result].point, points, camera_lens)
+  }
 
   all = points.map(each => camera_lens.direction(each.point))
   index = likeliest(all) else fail Doubt.too_few_verticals

@@ -8,7 +8,8 @@ import ../src/rooms { Kind }
 const visible_lean = 2.0
 
 // The seeds are fixed, so the counts repeat exactly. The limits are just above today's counts.
-// A bare attic or mansard has too few verticals, so any number of those may go for review.
+// A bare attic or mansard has too few verticals, and a stairwell is shot too steeply, so any number
+// of those may go for review.
 table limits(kind: Kind) -> Limits {
   :plain          => Limits { rooms: 3000, leaning: 2, reviewed: 360 }
   :stairs         => Limits { rooms: 3000, leaning: 4, reviewed: 465 }
@@ -25,6 +26,7 @@ table limits(kind: Kind) -> Limits {
   :broken_mansard => Limits { rooms: 1000, leaning: 1, reviewed: 958 }
   :broken_posts   => Limits { rooms: 1000, leaning: 0, reviewed: 500 }
   :messy_mansard  => Limits { rooms: 1000, leaning: 54, reviewed: 922 }
+  :stairwell      => Limits { rooms: 1000, leaning: 75, reviewed: 1000 }
 }
 
 data Limits { rooms: Int, leaning: Int, reviewed: Int }
