@@ -22,6 +22,7 @@
 10. A photo that's cropped to a shape has exactly that shape, and is never a pixel off.
 11. If a crop of the shape fits, `--aspect` changes nothing else in the report.
 12. Without `--aspect`, every answer is as it was before there was such an option.
+13. No photo without marks is straightened if its listed points make a corner and its vertical is in none.
 
 ## Other rules
 - The lens is taken to have no distortion, and its axis to pass through the picture's center.
@@ -53,8 +54,9 @@
   of about 10 mm to 54 mm counts. The room goes for review even if it would have come out right.
 - Edges that are too few to be listed as a vanishing point can still be either kind of rival. They're
   always one if their own direction is more upright, and it takes less if it leans over 10° less.
-- A more upright direction is the reason for review only if there's no other, apart from `no_crop`.
-  Leans within a billionth of a degree are equal, so that rounding doesn't break a tie.
+- A more upright direction, or a corner that leaves the vertical out, is the reason for review only if
+  there's no other, apart from `no_crop`.
+- Leans within a billionth of a degree are equal, so that rounding doesn't break a tie.
 - A direction that leans over 35° isn't counted as vertical at all.
 
 ### Marking and ignoring

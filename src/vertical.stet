@@ -205,6 +205,10 @@ pub fn choose(
     lean_limit = rival_lean(all[index], max_unconfirmed_lean)
     if has_rival(all[index], all, lean_limit) { fail Doubt.ambiguous_vertical }
     if needs_a_corner(all[index]) { fail Doubt.leans_too_far }
+
+    // A corner that leaves it out may be the room's, however far that leans, as in a stairwell.
+    if all.any(other => is_confirmed(other, all)) { fail Doubt.ambiguous_vertical }
+
     faint = second_look.faint_upright(leftovers, lean_limit, camera_lens)
     if faint is some(other) and is_rival(camera_lens.direction(other), all[index], lean_limit) {
       fail Doubt.ambiguous_vertical

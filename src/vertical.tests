@@ -194,3 +194,24 @@ test "faint verticals aren't hidden by stronger faint edges that are no rival" {
   scene = with_faint(cluttered_roof(each(1..=10)), climbing(each(79.5, 105.0)), 800.0)
   expect vertical_of(with_faint(scene, plumb)) fails :ambiguous_vertical
 }
+
+// The rails lean by 50 degrees less the tilt.
+fn stairwell(tilt: F64, side_wall: Direction = ahead) -> Scene {
+  Scene(Camera { pan: 6.0, tilt }, noise_px: 0.0)
+    .edges(plumb, 20)
+    .edges(across, 20)
+    .edges(side_wall, 20)
+    .edges(climbing(140.0), 20)
+}
+
+fn off_square(degrees: F64) -> Direction { ahead + across.scale(degrees.to_radians().tan()) }
+
+test "a corner that leaves out the vertical counts only if it's within 3 degrees of square" {
+  expect vertical_of(stairwell(42.0, off_square(2.8))) fails :ambiguous_vertical
+  expect lean(vertical_of(stairwell(42.0, off_square(3.2)))) < 15.0
+}
+
+test "an earlier reason for review stands, even if a corner leaves out the vertical" {
+  expect vertical_of(stairwell(35.5)) fails :leans_too_far
+  expect vertical_of(stairwell(42.0), 30) fails :too_few_verticals
+}

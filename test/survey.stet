@@ -21,7 +21,7 @@ table limits(kind: Kind) -> Limits {
   :facing_slope   => Limits { rooms: 2000, leaning: 0, reviewed: 570 }
   :sparse_mansard => Limits { rooms: 1000, leaning: 6, reviewed: 606 }
   :sparse_facing  => Limits { rooms: 1000, leaning: 9, reviewed: 580 }
-  :ridge_mansard  => Limits { rooms: 1000, leaning: 29, reviewed: 775 }
+  :ridge_mansard  => Limits { rooms: 1000, leaning: 29, reviewed: 847 }
   :bare_mansard   => Limits { rooms: 1000, leaning: 30, reviewed: 1000 }
   :broken_mansard => Limits { rooms: 1000, leaning: 1, reviewed: 958 }
   :broken_posts   => Limits { rooms: 1000, leaning: 0, reviewed: 500 }
