@@ -256,6 +256,10 @@ test "a room whose only corner is its gable's needs marks, or a corner of its ow
   expect_wall_report(each("gable", "gable-marked", "gable-with-end-wall"))
 }
 
+test "furniture that's set at an angle doesn't hide the walls" {
+  expect_wall_report("rug-bed-and-sofa")
+}
+
 fn line_of(room: Photo) -> Text {
   segments = room.segments.map(each => [each.from.x, each.from.y, each.to.x, each.to.y])
   focal = if room.focal_px is some(focal_px) { `"focal_px":` + "{focal_px}," } else { "" }

@@ -7,3 +7,4 @@
 {"id":"gable","width":160,"height":120,"focal_px":100,"segments":[[11,17,17.58,76.22],[27,9,33.24,77.32],[45,40,49.8,105.84],[66,33,68.535,86.95],[81,51,82.92,115.96],[99,18,99.48,85.6],[113,10,112.36,78.24],[129,37,127.08,103.08],[148,56,144.99,112.49],[98,40,57.34,44.815],[74,23,40.98,39.51],[33,112,26.73,76.09],[9,107,16.8,72.2],[138,87,100.88,74.84],[60,108,39.86,76.73],[150,105,109.04,87.08],[85,108,57.91,82.63],[4,93,29.5,65.8],[56,47,84.52,15.49],[85,54,111.28,20.28],[25,100,48.715,72.205],[136,77,156.16,40.52],[139,54,159.625,18.875],[66,8,85.75,32.875],[77,44,99.785,69.265],[15,64,43.215,83.305],[100,25,118.6,52.3],[145,21,159.615,55.41]]}
 {"id":"gable-marked","width":160,"height":120,"focal_px":100,"plumb":[0,4,8],"segments":[[11,17,17.58,76.22],[27,9,33.24,77.32],[45,40,49.8,105.84],[66,33,68.535,86.95],[81,51,82.92,115.96],[99,18,99.48,85.6],[113,10,112.36,78.24],[129,37,127.08,103.08],[148,56,144.99,112.49],[98,40,57.34,44.815],[74,23,40.98,39.51],[33,112,26.73,76.09],[9,107,16.8,72.2],[138,87,100.88,74.84],[60,108,39.86,76.73],[150,105,109.04,87.08],[85,108,57.91,82.63],[4,93,29.5,65.8],[56,47,84.52,15.49],[85,54,111.28,20.28],[25,100,48.715,72.205],[136,77,156.16,40.52],[139,54,159.625,18.875],[66,8,85.75,32.875],[77,44,99.785,69.265],[15,64,43.215,83.305],[100,25,118.6,52.3],[145,21,159.615,55.41]]}
 {"id":"gable-with-end-wall","width":160,"height":120,"focal_px":100,"segments":[[11,17,17.58,76.22],[27,9,33.24,77.32],[45,40,49.8,105.84],[66,33,68.535,86.95],[81,51,82.92,115.96],[99,18,99.48,85.6],[113,10,112.36,78.24],[129,37,127.08,103.08],[148,56,144.99,112.49],[98,40,57.34,44.815],[74,23,40.98,39.51],[33,112,26.73,76.09],[9,107,16.8,72.2],[138,87,100.88,74.84],[60,108,39.86,76.73],[150,105,109.04,87.08],[85,108,57.91,82.63],[4,93,29.5,65.8],[56,47,84.52,15.49],[85,54,111.28,20.28],[25,100,48.715,72.205],[136,77,156.16,40.52],[139,54,159.625,18.875],[66,8,85.75,32.875],[77,44,99.785,69.265],[15,64,43.215,83.305],[100,25,118.6,52.3],[145,21,159.615,55.41],[52,98,76.24,91.4],[40,108,64.61,100.525],[79,83,106.125,76.8],[64,19,92.5,22.6]]}
+{"id":"rug-bed-and-sofa","width":160,"height":120,"focal_px":100,"segments":[[11,17,16.17,63.53],[37,9,41.42,64.51],[68,60,70.405,112.195],[93,40,93.72,89.38],[123,33,122.01,78.65],[149,51,146.14,103.78],[85,31,39.02,42.495],[130,119,91.28,96.92],[77,70,35.86,57.9],[138,26,88.98,35.12],[113,11,69.84,27.185],[33,112,18,73.25],[60,108,32.205,76.39],[150,105,104.175,87.125],[91,10,52.05,29],[85,108,51.56,82.48],[136,77,90.28,67.28],[66,8,32.085,32.99],[40,108,20.315,71.17],[145,111,104.2,92.7],[102,111,62.475,85.075],[107,98,149.12,78.56],[11,21,54.665,25.715],[66,89,106.29,77.525],[106,24,150.84,31.6],[3,91,49.41,81.13],[30,77,75.59,69.245],[29,110,68.975,96.47],[88,14,135.6,24.5],[71,108,107.72,92.64],[98,1,137.06,14.33],[56,1,98,11.75],[19,95,62.05,84.29],[120,99,156.92,79.475],[32,116,73.28,100.52],[75,117,60.59,71.805],[146,112,111.125,88],[128,89,88.25,67.27],[108,118,82.7,85.8],[106,99,76.055,70.185],[7,101,36.21,67.345],[106,3,71.815,32.025],[141,81,100.52,65.82],[151,10,112.78,24.82],[11,110,34.1,75.9],[120,11,76.785,34.865],[134,113,98.36,84.4],[146,66,100.43,57.18],[31,89,71.375,84.155],[55,3,99.11,6.85],[100,113,148.06,102.875],[101,0,143.6,4.56],[29,79,69.565,75.105],[69,111,115.44,102.24],[74,93,121.75,86.125],[48,13,92.88,15.75],[89,101,138.545,92.495],[44,29,89.32,29.99],[13,20,57.3,21.8],[113,65,159.305,61.355],[25,22,69.64,37.5],[1,94,41.8,74.025],[109,109,101.32,69.32],[35,103,64.76,76.12],[6,103,41.035,81.44],[155,75,117.88,57.08],[127,115,107.2,70.12],[157,106,128.2,77.68],[20,33,60.81,40.42],[15,26,53.95,35.975],[37,10,73.9,32.755],[143,21,95.375,24.15],[109,118,60.92,113.6],[96,3,48.96,7.8],[74,85,31.55,83.35],[146,70,104.53,69.545],[84,103,35.04,99.6],[62,75,14.91,73.98],[65,95,17.655,92.28],[146,114,104.53,110.685],[130,7,89.57,10.64],[34,116,71.74,92.2],[11,93,56.56,77.02],[11,105,52.54,86.71],[116,116,131.95,77.5],[8,114,50.47,92.92],[18,24,63.72,31.92],[85,116,115.3,80.65],[87,0,124.7,29.9],[20,13,62.5,24.22],[90,72,45.45,66.6],[96,65,52.395,61.685],[49,5,7.46,20.745],[99,116,60.72,101.92],[65,86,23,75.8],[99,8,56.37,18.78],[141,95,93.48,85.54],[123,113,78.45,99.275]]}
