@@ -2,7 +2,7 @@ import random
 import vectors { Vec2, Vec3, vec2, vec3 }
 import ./photo { Segment }
 import ./rooms { Kind, Room }
-import ./scene { Camera, Scene, across, ahead, climbing, plumb, warp }
+import ./scene { Camera, Scene, across, ahead, climbing, plumb, turned, warp }
 import ./second_look
 
 type Pan = Int where -45 <= it <= 45
@@ -143,6 +143,22 @@ test "an estimated lens doesn't make a steep ceiling win over verticals that are
 test "a ceiling that makes a corner doesn't stand in for faint verticals" {
   expect is_straight_or_reviewed(rooms.draw(:facing_slope, each(31, 629)))
   expect is_straight_or_reviewed(rooms.draw(:mansard, 877))
+}
+
+test "a room is straightened with up to six things set at an angle" {
+  camera = Camera { pan: each(-30.0, 5.0, 40.0), tilt: -7.0, roll: 2.0 }
+  things = each(0..=6)
+  var room = Scene(camera, seed: things).edges(plumb, 10)
+
+  // The first two sides are the walls.
+  for thing in 0..=things {
+    angle = 90.0 * F64(thing) / F64(things + 1)
+    room = room.edges(turned(angle), 18).edges(turned(angle + 90.0), 18)
+  }
+
+  report = estimate(room.photo())
+  expect report.verdict.value is :straightened(_)
+  expect camera.worst_lean(report.transform.to_corrected) < 0.5
 }
 
 test "a photo with too few verticals is left unchanged, and sent for review" {

@@ -3,7 +3,7 @@
 import random { Rng }
 import vectors { Vec3, vec2, vec3 }
 import ./photo { Frame, Photo }
-import ./scene { Camera, Panel, Scene, across, ahead, climbing, plumb }
+import ./scene { Camera, Panel, Scene, across, ahead, climbing, plumb, turned }
 
 // `fewest_level` is the fewest level edges along each wall.
 pub table Kind   | fewest_verticals: Int | most_verticals: Int | fewest_level: Int | strays: Int {
@@ -23,6 +23,7 @@ pub table Kind   | fewest_verticals: Int | most_verticals: Int | fewest_level: I
   broken_posts   | 5                     | 7                   | 10                | 0
   messy_mansard  | 5                     | 8                   | 6                 | 0
   stairwell      | 8                     | 25                  | 10                | 0
+  furnished      | 6                     | 14                  | 15                | 0
 }
 
 pub data Room { camera: Camera, photo: Photo }
@@ -179,6 +180,17 @@ fn with_ridge_mansard(
   with_mansard(level, toward, least_pitch, edit rng)
 }
 
+// Things such as a rug, a bed and a sofa, each set at its own angle to the walls.
+fn with_furniture(take scene: Scene, edit rng: Rng) -> Scene {
+  things = count(edit rng, 3, 6)
+  for thing in 1..=things {
+    angle = 90.0 * (F64(thing) + between(edit rng, -0.2, 0.2)) / F64(things + 1)
+    for side in [angle, angle + 90.0] { scene = scene.edges(turned(side), count(edit rng, 8, 25)) }
+  }
+
+  scene
+}
+
 pub fn draw(kind: Kind, seed: Int) -> Room {
   var rng = random.new(seed)
   camera = match kind {
@@ -215,10 +227,11 @@ pub fn draw(kind: Kind, seed: Int) -> Room {
     :broken_mansard => with_ridge_mansard(walls, kind.fewest_level, 70.0, edit rng)
     :messy_mansard => with_ridge_mansard(walls, kind.fewest_level, 70.0, edit rng).clutter(15)
     :stairwell => with_flight_overhead(walls, edit rng)
+    :furnished => with_furniture(walls, edit rng)
     :facing_slope | :sparse_facing => with_facing_slope(walls, edit rng)
   }
 
-  furnished = built.clutter(count(edit rng, 0, 30)).short_strays(kind.strays)
+  cluttered = built.clutter(count(edit rng, 0, 30)).short_strays(kind.strays)
   focal_px: F64? = if toss(edit rng) { camera.focal_px } else { none }
-  Room { camera, photo: Photo { ..furnished.photo(), id: "{kind.name} {seed}", focal_px } }
+  Room { camera, photo: Photo { ..cluttered.photo(), id: "{kind.name} {seed}", focal_px } }
 }

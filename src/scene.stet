@@ -16,6 +16,11 @@ pub fn climbing(degrees: F64) -> Vec3<F64> {
   vec3(0.0, -degrees.to_radians().sin(), degrees.to_radians().cos())
 }
 
+// The level direction that's turned this far from `across`, toward `ahead`.
+pub fn turned(degrees: F64) -> Vec3<F64> {
+  vec3(degrees.to_radians().cos(), 0.0, degrees.to_radians().sin())
+}
+
 // The camera turns right by `pan` degrees, then up by `tilt`, and then clockwise by `roll`.
 pub data Camera {
   pan: F64 = 0.0,

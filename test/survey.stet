@@ -27,6 +27,7 @@ table limits(kind: Kind) -> Limits {
   :broken_posts   => Limits { rooms: 1000, leaning: 0, reviewed: 500 }
   :messy_mansard  => Limits { rooms: 1000, leaning: 54, reviewed: 922 }
   :stairwell      => Limits { rooms: 1000, leaning: 75, reviewed: 1000 }
+  :furnished      => Limits { rooms: 1000, leaning: 0, reviewed: 275 }
 }
 
 data Limits { rooms: Int, leaning: Int, reviewed: Int }
