@@ -32,7 +32,9 @@
 - Blank lines and unknown fields are skipped, and ids needn't be unique.
 - A line that isn't JSON, or whose id is repeated or isn't a string, gets its usual problem, even if
   the id has half a surrogate pair.
-- A segment supports the first vanishing point found that it aims at within 1.5°. At most 8 are found.
+- A segment supports the first vanishing point found that it aims at within 1.5°.
+- There are 8 searches for a point. Without marks they go on, to at most 16, until three in a row have
+  found only what luck could give. A point that's dropped still uses up its search.
 - A point that luck could explain is dropped, and its segments support nothing. So a cluttered photo
   may need more verticals than `--min-verticals`, though fewer if they're long or aim precisely.
   Before it's dropped, it's judged again without the edges that belong to a later listed point.

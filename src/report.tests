@@ -462,6 +462,12 @@ test "up to seven more points follow the marked one" {
   expect estimate(with_marked_doors(scene)).vanishing_points.size == 8
 }
 
+test "up to 16 points are listed without marks" {
+  var scene = Scene(Camera {}, noise_px: 0.0)
+  for family in -10..=10 { scene = scene.edges(vec3(1.0, 0.15 * F64(family), 0.0), 20) }
+  expect estimate(scene.photo()).vanishing_points.size == 16
+}
+
 test "a marked picture that's too small to crop lists no points" {
   var strip = Scene(Camera { roll: 5.0, frame: Frame { width: 4000, height: 1 } }, noise_px: 0.0)
   for x in [500.0, 2000.0, 3500.0] { strip = strip.broken_edge(plumb, vec2(x, -60.0), 1, 120.0) }

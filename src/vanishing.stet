@@ -6,7 +6,13 @@ import ./edge { Edge, Point }
 import ./photo { Photo }
 
 // A room has three main directions. The other searches are for stairs, ceilings and furniture.
-const searches = 8
+const usual_searches = 8
+
+// Each thing that's set at an angle has two level points, which may come before the walls'. So
+// there are up to this many searches, until `barren_searches` in a row have found only what luck
+// could give.
+const max_searches = 16
+const barren_searches = 3
 
 // If a tenth of the edges share a point, this many trials miss it once in 20,000 searches.
 const trials = 1000
@@ -177,7 +183,8 @@ fn coincidences(
 }
 
 // Returns the photo's vanishing points, in the order that they were found. A `marked` point takes
-// the place of the first search, and is believed however few segments aim at it.
+// the place of the first search, and is believed however few segments aim at it. The walls are then
+// known, so there are no extra searches for them.
 pub fn find(photo: Photo, min_length_px: F64, marked: Point? = none) -> List<VanishingPoint> {
   // No segment supports two points, or is listed twice.
   claim every j in 0..result.size {
@@ -204,7 +211,7 @@ pub fn find(photo: Photo, min_length_px: F64, marked: Point? = none) -> List<Van
 
   // Every photo starts from the same seed, so its answer never depends on the rest of the batch.
   var rng = random.new(0), found = List<VanishingPoint>(), doubted = List<Size>()
-  for search in 0..searches {
+  for search in 0..max_searches {
     invariant every index in pool { is_usable(photo, index, min_length_px) }
     invariant every each in found {
       every index in pool { not each.segments.has(index) }
@@ -217,13 +224,16 @@ pub fn find(photo: Photo, min_length_px: F64, marked: Point? = none) -> List<Van
       starts_with_all_of(found, first, photo, min_length_px)
     }
 
+    is_barren = doubted.count(index => index >= search - barren_searches) == barren_searches
+    if search >= usual_searches and (is_barren or marked is not none) { break }
+
     edges = searched(photo, pool)
     given = if search == 0 { marked } else { none }
     point = given else strongest_point(edges, edit rng) else break
     segments = take_supporters(edit pool, photo, point)
 
     // A coincidence's edges stay out of the pool, or the next search would find it again.
-    if given is none and chance.is_coincidence(point, edges) { doubted.push(found.size) }
+    if given is none and chance.is_coincidence(point, edges) { doubted.push(search) }
     lines = edge.separate_lines(longest_first(photo, segments))
     found.push(VanishingPoint { point, segments, lines })
   }
