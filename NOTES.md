@@ -1,9 +1,8 @@
 # Notes
 
 ## Open questions
-- Should `--aspect` straighten a photo that gets `no_crop` without it? A sliver of a picture, such as
-  4000×3 with a roll of 5°, has no crop of its own shape, though a 1:1 crop fits. It still gets
-  `no_crop`, since straightening it would change more than its crop, against rule 11.
+- May noise and strays leave about 1 cluttered room in 100,000 leaning by over 0.75°? They do, as with pan
+  44, tilt 7, roll 0, pitch 58 and seed 22235, and the generated test would fail if it drew one.
 
 ## Rules that must always hold
 1. No segment supports two vanishing points.
@@ -21,7 +20,8 @@
 9. If a photo with marks is straightened, every marked segment supports its vertical.
 10. A photo that's cropped to a shape has exactly that shape, and is never a pixel off.
 11. If a crop of the shape fits, `--aspect` changes nothing else in the report.
-12. Without `--aspect`, every answer is as it was before there was such an option.
+12. Without `--aspect`, every answer is as it was before there was such an option, except where a fix to
+    finding the walls needs to change it. The owner's old cases keep theirs.
 13. No photo without marks is straightened if its listed points make a corner and its vertical is in none.
 
 ## Other rules
@@ -76,4 +76,5 @@
   applies as they're written, so `20000:10000` is wrong too.
 - A crop fits if it's inside the picture by both matrices, exactly as they're printed. It may touch the
   picture's edge, but a corner that's out by the last digit doesn't fit.
-- A photo that goes for review without `--aspect` gets the same report with it.
+- A photo that goes for review without `--aspect` gets the same report with it. So a sliver with no crop
+  of its own shape gets `no_crop`, even if one of the given shape would fit.

@@ -35,7 +35,7 @@ Each photo gets one line of JSON, in the same order.
 | `marked` | It's `true` if the photo has marks, and is otherwise left out. |
 | `transform` | `to_corrected` and its inverse `to_original`, each a 3×3 matrix by rows. Multiply it by the column (x, y, 1), and divide by the third part. The corrected picture has a canvas of the original's size. |
 | `crop` | `left`, `top`, `right` and `bottom` in the corrected picture. It's `right - left` pixels wide, and is the largest with the photo's proportions, rounded inward, or with the shape that `--aspect` gives. |
-| `vanishing_points` | Each has a `point`, which is `[x, y, 1]` in the original or `[dx, dy, 0]` at infinity, and the `segments` that support it, counted from 0. |
+| `vanishing_points` | Each has a `point`, which is `[x, y, 1]` in the original or `[dx, dy, 0]` at infinity, and the `segments` that support it, counted from 0. There are at most 16, or 8 with marks. |
 
 A straightened photo also has these:
 
@@ -62,7 +62,13 @@ show a more upright direction, which is one that's over 5° from it and leans le
 less. Each listed point is a direction, and so is the one that's square to any two of them that are
 within 3° of square to each other. All are measured through the photo's one focal length, whether
 given, estimated or assumed. So a good room goes for review if its ceiling looks more upright than
-its walls.
+its walls. Edges that are too faint to be listed also count, if their own direction is more upright,
+whether or not they make a corner.
+
+It's also `ambiguous_vertical` if three listed points make a corner, and the vertical is in no corner of
+listed points. A corner's directions are all within 3° of square, through that same focal length. This
+keeps the rails from being stood upright in a shot up a stairwell, but a good gabled room may need marks.
+Any other reason but `no_crop` comes before these refusals.
 
 An invalid line has just its `line` number, the `problem`, and its `id` if that could be read.
 An id with half a surrogate pair, such as `\udce9` from a Latin-1 file name, can't be. Its problem is
@@ -130,8 +136,9 @@ These are proved of every report that's made:
 - A straightened photo's matrices, tilt and roll are worked out from its vertical's point. Any other
   photo is sent for review, with identity matrices and nothing cropped.
 - A photo without marks is straightened only if its vertical lists at least `--min-verticals` segments
-  that lie on separate lines, and its listed points show no more upright direction. Finding the points
-  is only tested, so if the walls' point is missed, a roof can win though it leans more.
+  that lie on separate lines, and its listed points show no more upright direction. If any of them make
+  a corner, its vertical is in one. Finding the points is only tested, and so is noticing faint edges.
+  If both miss the walls, a roof can win though it leans more.
 - If a photo with marks is straightened, its vertical is listed first, every mark supports it, and three
   of them lie on separate lines. That they all aim at it is checked on every call. If it goes for review,
   it lists no points. A report is `marked` just when its photo has marks.
@@ -155,23 +162,28 @@ printing. These are only tested:
 Nothing proves that a good photo gets straightened, or that the chosen vertical is the walls', and
 sometimes it isn't. Both are measured on simulated rooms, and never on real photos. test/survey.stet
 fails if the rates grow too high. The rooms below were drawn from other seeds, and half of them give
-`focal_px`. Up to 30 strays are in every room, and the verticals are often bunched or out of sight.
-Each vertical is one whole segment. Verticals in pieces do much worse, as [REVIEWS.md](REVIEWS.md) shows.
+`focal_px`. Each room starts with up to 30 strays, and the verticals are often bunched or out of sight.
+Each vertical is one whole segment, unless the table says otherwise.
 
 | Rooms | Verticals | Sent for review | Straightened, but the walls lean by 2° or more |
 |-|-|-|-|
 | Plain | 6 to 25 | 12% | 6 of 10,000 |
 | A stair along a side wall | 6 to 25 | 15% | 3 of 10,000 |
 | 400 more short strays | 25 | 3% | 1 of 1,000 |
-| A slope of 25° to 80° | 0 to 25 | 35% | 46 of 10,000 |
+| A slope of 25° to 80° | 0 to 25 | 35% | 47 of 10,000 |
 | Rafters of 70° to 80° from a side wall | 6 to 15 | 37% | 12 of 10,000 |
 | The same rafters | 0 to 4 | 99% | 71 of 10,000 |
-| A mansard roof of 55° to 80°, over two clear walls | 15 to 25 | 35% | 1 of 10,000 |
-| The same roof | 5 to 10 | 63% | 43 of 10,000 |
-| The same roof | 0 | 96% | 366 of 10,000 |
-| The same roof, with level edges only along its ridge | 15 to 25 | 77% | 284 of 10,000 |
-| Facing a wall, under a slope of 55° to 80° | 15 to 25 | 28% | 5 of 10,000 |
-| The same slope | 5 to 10 | 55% | 193 of 10,000 |
+| A mansard roof of 55° to 80°, over two clear walls | 15 to 25 | 36% | 1 of 10,000 |
+| The same roof | 5 to 10 | 64% | 39 of 10,000 |
+| The same roof | 0 | 96% | 363 of 10,000 |
+| The same roof, with level edges only along its ridge | 15 to 25 | 84% | 274 of 10,000 |
+| Facing a wall, under a slope of 55° to 80° | 15 to 25 | 29% | 5 of 10,000 |
+| The same slope | 5 to 10 | 55% | 172 of 10,000 |
+| Plain, with each vertical in 2 to 8 noisy pieces | 5 to 7 | 50% | 0 of 10,000 |
+| Such pieces, nearly level, under a ridge-only mansard of 70° to 80° | 5 to 7 | 96% | 7 of 10,000 |
+| That roof, with whole verticals and 15 more strays | 5 to 8 | 90% | 695 of 10,000 |
+| A shot 25° to 45° up a stairwell | 8 to 25 | 92% | 827 of 10,000 |
+| Three to six things set at an angle | 6 to 14 | 29% | 14 of 10,000 |
 
 These pictures are 1920×1080 or larger. At 1024×768 or less, with a detector that's off by 0.5 to 1
 pixel, about a third of plain rooms go for review, and up to 1 in 100 lean.
@@ -182,7 +194,16 @@ slope. Of those, 2% still go for review, and 5 lean.
 ## Limits
 - Wrong marks that agree are believed.
 - A roof that looks more upright than the walls can still pass for them, even if there are clear
-  verticals. In the rooms above, that left the walls leaning by up to 37°.
+  verticals. In the rooms above, that left the walls leaning by up to 32°.
+- With under five verticals, or heavy clutter, a roof can win though it leans more than the walls. They've
+  been left leaning by 12° under bare rafters, and by 26° among 100 strays. A few dozen strays can be
+  enough, if there are only five or six verticals or other points take some of them.
+- Hundreds of strays can pull a few verticals off, by 10° in one room.
+- Curtains or a leaning mirror can leave the walls leaning by several degrees.
+- A shot of the floor or ceiling, or a steep one that shows no corner, can be wrongly straightened. In the
+  stairwells above, the walls were left leaning by up to 58°.
+- Over six things set at an angle can use up the 16 points, and cause `too_few_verticals`.
+- Short, noisy pieces can cause a needless review.
 - Without `focal_px`, a steep slope that the camera faces can pass for the walls. Of such rooms with
   no verticals, 18% lean without it, and 4% with it.
 - Without `focal_px`, a stair can set the estimated lens. The walls then stand straight, but the
@@ -192,5 +213,6 @@ slope. Of those, 2% still go for review, and 5 lean.
 - Even with 20 verticals, noise or strays leave about 6 cluttered rooms in 100,000 leaning by just over
   half a degree. Their test allows 0.75°.
 - Duplicated segments, or hundreds of noisy verticals, may cause a needless review. So, rarely, may
-  clutter that happens to make a corner with a slope, or to give a listed point that leans less than the
-  walls' point, which can cause `too_few_verticals`.
+  clutter that happens to make a corner with a slope, to hint at a more upright direction, or to give a
+  listed point that leans less than the walls' point, which can cause `too_few_verticals`.
+- The largest `--aspect` crop can lie far off center, for next to no gain.
