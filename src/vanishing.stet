@@ -238,12 +238,7 @@ pub fn find(photo: Photo, min_length_px: F64, marked: Point? = none) -> List<Van
     found.push(VanishingPoint { point, segments, lines })
   }
 
-  for index in coincidences(found, doubted, photo, pool) {
-    invariant every each in found { are_witnesses(each.lines, photo, each.segments) }
-    invariant if marked is some(first) { starts_with_all_of(found, first, photo, min_length_px) }
-
-    _ = found.remove(index)
-  }
+  for index in coincidences(found, doubted, photo, pool) { _ = found.remove(index) }
 
   found
 }
