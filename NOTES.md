@@ -1,9 +1,5 @@
 # Notes
 
-## Open questions
-- May noise and strays leave about 1 cluttered room in 100,000 leaning by over 0.75°? They do, as with pan
-  44, tilt 7, roll 0, pitch 58 and seed 22235, and the generated test would fail if it drew one.
-
 ## Rules that must always hold
 1. No segment supports two vanishing points.
 2. A very short segment supports nothing. Nor does an ignored one, and where that lies in the picture

@@ -211,8 +211,12 @@ slope. Of those, 2% still go for review, and 5 lean.
 - A few bunched verticals, with a rail or strays that happen to agree, can leave the walls leaning by
   2° to 8°.
 - Even with 20 verticals, noise or strays leave about 6 cluttered rooms in 100,000 leaning by just over
-  half a degree. Their test allows 0.75°.
+  half a degree, and about 1 in 100,000 by over 0.75°, which is all that their test allows.
 - Duplicated segments, or hundreds of noisy verticals, may cause a needless review. So, rarely, may
   clutter that happens to make a corner with a slope, to hint at a more upright direction, or to give a
   listed point that leans less than the walls' point, which can cause `too_few_verticals`.
 - The largest `--aspect` crop can lie far off center, for next to no gain.
+- A mark of exactly the least length can get `mark_too_short` through rounding, as one from y = 28.2 to
+  128.2 does at 4000×3000.
+- Level edges that are marked by mistake can get `verticals_too_close` in place of `leans_too_far`.
+- An invalid line can lose its id if another field is repeated.
