@@ -21,6 +21,26 @@ fn with_tool(scene: fn()) {
   scenarios.run(main, autostart: false, files: [("photos", examples)], scene)
 }
 
+// In a file of cases, each photo's line is followed by its exact report.
+const refusal_cases: Str = embed "../test/cases/refusals.jsonl"
+
+data Case { photo: Text, report: Text }
+
+fn case_for(id: Str, cases: Str) -> Case {
+  lines = cases.lines()
+  index = lines.find_where(line => line.contains(`"id":` + json.quote(id))) else panic("no such id")
+  Case { photo: lines[index], report: lines[index + 1] }
+}
+
+// Runs the photos with these ids as one batch.
+fn expect_reports(cases: Str, ids: [Str], options: Str = "") {
+  batch = ids.map(id => case_for(id, cases))
+  with_tool(() => {
+    expect run_command(options, input: batch.map(each => "{each.photo}\n").join(""))
+      == CommandResult { stdout: batch.map(each => "{each.report}\n").join("") }
+  })
+}
+
 test "each photo gets a report, and one for review isn't a failure" with scenarios {
   with_tool(() => {
     run = run_command(each("photos", "-", ""), input: examples)
@@ -44,14 +64,18 @@ test "a bad line is reported in its place, and doesn't affect the others" with s
   })
 }
 
-fn empty_report(id: Str) -> Text {
+fn empty_report(id: Str, width: Int = 40, height: Int = 30) -> Text {
   identity = "[[1.000000000000,0.000000000000,0.000000000000],"
     + "[0.000000000000,1.000000000000,0.000000000000],"
     + "[0.000000000000,0.000000000000,1.000000000000]]"
   `{"status":"review","id":"ID","transform":{"to_corrected":MATRIX,"to_original":MATRIX},`
       .replace("MATRIX", identity)
       .replace("ID", id)
-    + `"crop":{"left":0,"top":0,"right":40,"bottom":30},`
+    + `"crop":{"left":0,"top":0,"right":`
+    + "{width}"
+    + `,"bottom":`
+    + "{height}"
+    + "},"
     + `"vanishing_points":[],"reason":"too_few_verticals"}`
 }
 
@@ -78,6 +102,64 @@ test "an id with half a surrogate pair is invalid, and the batch goes on" with s
         + "upright: line 2: \"id\": must be valid Unicode\n",
     }
   })
+}
+
+test "each kind of invalid line says what's wrong, and a little overshoot is fine" with scenarios {
+  lines = [
+    `{"id":"in-mm","width":160,"height":120,"focal_px":16,"segments":[]}`,
+    "",
+    `{"id":"wide","width":100001,"height":120,"segments":[]}`,
+    `{"id":7,"width":160,"height":120,"segments":[]}`,
+    `{"id":"overshoot","width":160,"height":120,"segments":[[-4,-4,164,124]]}`,
+    `{"id":"outside","width":160,"height":120,"segments":[[0,0,9,9],[0,0,164.5,9]]}`,
+    `{"id":"empty","width":160,"height":120,"segments":[],"detector":"lsd"}`,
+  ]
+
+  answers: List<Text> = [
+    `{"id":"in-mm","status":"invalid","line":1,"problem":"\"focal_px\": must be in pixels, `
+      + `from 0.1 to 100 times the picture's diagonal"}`,
+    `{"id":"wide","status":"invalid","line":3,"problem":"\"width\": must be 1 to 100000"}`,
+    `{"status":"invalid","line":4,"problem":"\"id\": must be a string"}`,
+    empty_report("overshoot", 160, 120),
+    `{"id":"outside","status":"invalid","line":6,`
+      + `"problem":"\"segments[1]\": is outside the picture"}`,
+    empty_report("empty", 160, 120),
+  ]
+
+  with_tool(() => {
+    run = run_command("", input: lines.join("\n") + "\n")
+    expect run.exit_code == 1 and run.stdout == answers.join("\n") + "\n"
+    expect run.stderr.contains("line 3")
+  })
+}
+
+test "a named file is read in place of standard input, and may end in CR LF" with scenarios {
+  tilted = case_for("tilted", refusal_cases)
+  with_tool(() => {
+    scenarios.write_file("day.jsonl", "{tilted.photo}\r\n")
+    expect run_command("day.jsonl", input: `{"id":"empty","width":160,"height":120,"segments":[]}`)
+      == CommandResult { stdout: "{tilted.report}\n" }
+  })
+}
+
+test "verticals alone may lean by 15 degrees, or roll by 6" with scenarios {
+  expect_reports(refusal_cases, ["tilted", "tilted-more", "rolled", "rolled-more"])
+}
+
+test "with a corner, they may lean by 20 degrees" with scenarios {
+  expect_reports(refusal_cases, ["corner", "no-corner", "steep-corner"])
+}
+
+test "a photo that breaks two rules gets the earlier one's reason" with scenarios {
+  expect_reports(refusal_cases, ["steep-and-outranked", "steep-with-a-rival", "radiator"])
+}
+
+test "three verticals can be enough, and --min-length leaves out a fourth" with scenarios {
+  expect_reports(refusal_cases, ["three-doors"], "--min-verticals 3 --min-length 20")
+}
+
+test "a photo for review keeps its reason and its whole picture with --aspect" with scenarios {
+  expect_reports(refusal_cases, ["four-doors", "tilted-more"], "--aspect 16:9")
 }
 
 // Each photo's report is on the same line of the other file.
@@ -210,8 +292,7 @@ test "--aspect gives the largest and most central crop of its shape, and changes
 }
 
 test "a photo that the shape doesn't fit is left unchanged, and sent for review" with scenarios {
-  expected = empty_report("lounge")
-    .replace(`"right":40,"bottom":30`, `"right":160,"bottom":120`)
+  expected = empty_report("lounge", 160, 120)
     .replace("[]", `[{"point":[104,-470,1],"segments":[0,1,2,3,4,5]}]`)
     .replace("too_few_verticals", "no_crop")
   with_tool(() => {
@@ -312,8 +393,11 @@ test "a wrong option or a missing file exits with 2, and no input is fine" with 
   with_tool(() => {
     expect run_command("--min-length 0").exit_code == 2
     expect run_command("--min-verticals 2").exit_code == 2
-    expect run_command("x")
-      == CommandResult { exit_code: 2, stderr: "upright: \"x\": no such file or folder\n" }
+    for name in ["x", "missing.jsonl"] {
+      expect run_command(name)
+        == CommandResult { exit_code: 2, stderr: "upright: \"{name}\": no such file or folder\n" }
+    }
+
     expect run_command("") == CommandResult {}
   })
 }
