@@ -57,18 +57,31 @@ A photo for review has identity matrices, the whole picture as its crop, and a `
 | `leans_too_far` | It's a deliberate angle, a steep ceiling or rafters. |
 | `no_crop` | The picture is too small to crop, or no crop of the `--aspect` shape fits. |
 
-Without marks, even a vertical that a corner confirms is `ambiguous_vertical` when the listed points
-show a more upright direction, which is one that's over 5° from it and leans less. An equal lean isn't
-less. Each listed point is a direction, and so is the one that's square to any two of them that are
-within 3° of square to each other. All are measured through the photo's one focal length, whether
-given, estimated or assumed. So a good room goes for review if its ceiling looks more upright than
-its walls. Edges that are too faint to be listed also count, if their own direction is more upright,
-whether or not they make a corner.
+The likeliest vertical is a listed point that leans by at most 35°. One that's *confirmed* is preferred,
+and then the one that leans least. A point is confirmed if it makes a *corner* with two other listed points,
+which means that all three are within 3° of square. Angles are measured through the photo's one focal
+length, whether that's given, estimated or assumed.
 
-It's also `ambiguous_vertical` if three listed points make a corner, and the vertical is in no corner of
-listed points. A corner's directions are all within 3° of square, through that same focal length. This
-keeps the rails from being stood upright in a shot up a stairwell, but a good gabled room may need marks.
-Any other reason but `no_crop` comes before these refusals.
+A photo without marks gets the reason of the first rule below that applies.
+
+| Rule | It applies if | Reason |
+|-|-|-|
+| Too few | There's no likeliest vertical, or it has fewer separate lines than `--min-verticals`. | `too_few_verticals` |
+| Too close | Its lines span under a tenth of the diagonal. | `verticals_too_close` |
+| One line | Leaving out one of its lines moves it by over 1°. | `rests_on_one_line` |
+| Close fit | A point 1.5° to 8° from it fits the nearby lines about as well. | `ambiguous_vertical` |
+| Plain rival | It isn't confirmed, and another direction is about as upright. | `ambiguous_vertical` |
+| Too far | It leans by over 20°. If it isn't confirmed, the limit is 15°, or 6° of roll. | `leans_too_far` |
+| Rival corner | It's confirmed, but so is another point that's about as upright, as under a mansard roof. | `ambiguous_vertical` |
+| Left out of a corner | It isn't confirmed, and three other listed points make a corner. | `ambiguous_vertical` |
+| More upright direction | Another direction is over 5° from it and leans less. An equal lean isn't less. | `ambiguous_vertical` |
+| Faint rival | Edges that are too faint to be listed show a plain rival, a rival corner or a more upright direction. | `ambiguous_vertical` |
+| No crop | The picture is too small to crop, or no crop of the `--aspect` shape fits. | `no_crop` |
+
+Each listed point is a direction, and so is the one that's square to any two of them that are within 3° of
+square to each other. Even a confirmed vertical loses to a more upright direction, so a good room goes for
+review if its ceiling looks more upright than its walls. The rule on being left out of a corner keeps the
+rails from being stood upright in a shot up a stairwell, but a good gabled room may need marks.
 
 An invalid line has just its `line` number, the `problem`, and its `id` if that could be read.
 An id with half a surrogate pair, such as `\udce9` from a Latin-1 file name, can't be. Its problem is

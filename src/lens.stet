@@ -41,3 +41,8 @@ pub fn is_square(a: Direction, b: Direction) -> Bool {
 pub fn is_corner(a: Direction, b: Direction, c: Direction) -> Bool {
   is_square(a, b) and is_square(b, c) and is_square(a, c)
 }
+
+// Whether the direction makes a corner with any two of the others.
+pub fn makes_a_corner(direction: Direction, others: [Direction]) -> Bool {
+  others.any(a => others.any(b => is_corner(direction, a, b)))
+}

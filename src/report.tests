@@ -3,7 +3,7 @@ import vectors { Vec2, Vec3, vec2, vec3 }
 import ./photo { Segment }
 import ./rooms { Kind, Room }
 import ./scene { Camera, Scene, across, ahead, climbing, plumb, turned, warp }
-import ./second_look
+import ./second_look { FaintEdges }
 
 type Pan = Int where -45 <= it <= 45
 type Tilt = Int where -18 <= it <= 18
@@ -25,7 +25,7 @@ fn has_clutter_corner(photo: Photo, camera: Camera, slope: Vec3<F64>) -> Bool {
   points = vanishing.find(photo, 100.0)
   leftovers = vanishing.leftovers(photo, 100.0, points)
   var lucky = points.filter(each => is_mostly_clutter(each.segments)).map(each => each.point)
-  if second_look.faint_upright(leftovers, 35.0, true_lens) is some(faint) { lucky.push(faint) }
+  if FaintEdges(leftovers, 35.0, true_lens).likeliest_point() is some(faint) { lucky.push(faint) }
 
   listed = points.map(each => true_lens.direction(each.point))
   sloped = listed.min_by(each => degrees_apart(each, camera.sees(slope))) else return false
@@ -53,8 +53,9 @@ fn has_faint_upright_clutter(photo: Photo, camera: Camera, walls: Vec3<F64>) -> 
   true_lens = Lens { focal: camera.focal_px / camera.frame.radius() }
   leftovers = vanishing.leftovers(photo, 100.0, vanishing.find(photo, 100.0))
   lean = degrees_apart(walls, plumb)
-  second_look.faint_directions(leftovers, lean, true_lens)
-    .any(faint => { shows_more_upright([faint], walls, -printing_error) })
+  FaintEdges(leftovers, lean, true_lens)
+    .all_points()
+    .any(faint => shows_more_upright([true_lens.direction(faint)], walls, -printing_error))
 }
 
 test "a cluttered room with a slope is straightened, unless it shows a rival to its walls" (

@@ -45,10 +45,6 @@ fn meetings(longest_first: [Edge]) -> List<Point> {
   points
 }
 
-fn upright_meetings(longest_first: [Edge], max_lean: F64, camera_lens: Lens) -> List<Point> {
-  meetings(longest_first).filter(point => lens.lean(camera_lens.direction(point)) < max_lean)
-}
-
 // A stair rail's many pieces get just one vote here.
 fn votes_by_line(point: Point, longest_first: [Edge]) -> F64 {
   edge.consensus(point, edge.separate_lines(longest_first.filter(each => each.aims_at(point))))
@@ -80,25 +76,34 @@ pub fn has_close_fit(
   })
 }
 
-// The likeliest point within `max_lean` degrees of upright that the leftover edges hint at.
-// Five or six true verticals among clutter are too few to be believed, and rafters could then stand
-// in.
-pub fn faint_upright(leftovers: [Edge], max_lean: F64, camera_lens: Lens) -> Point? {
-  edges = passing_near(leftovers, lens.upright, max_lean, camera_lens)
-  candidates = upright_meetings(edges, max_lean, camera_lens)
-  point = edge.fit(try candidates.max_by(each => edge.consensus(each, edges)), edges)
-  if chance.luck(point, leftovers) <= faint_luck { point } else { none }
+// What the leftover edges hint at, within `max_lean` degrees of upright. Five or six true verticals
+// among clutter are too few to be listed, and rafters could then stand in for them.
+pub type FaintEdges {
+  leftovers: [Edge],
+  max_lean: F64,
+  camera_lens: Lens,
+  upright: List<Edge>,    // the leftovers that could run within that lean
+  meetings: List<Point>,  // where two of those meet within it
 }
 
-// Every direction that the leftover edges hint at, where two of them meet more upright than a
-// vertical that leans by `chosen_lean` degrees. The likeliest alone could hide a rival.
-pub fn faint_directions(leftovers: [Edge], chosen_lean: F64, camera_lens: Lens) -> List<Direction> {
-  edges = passing_near(leftovers, lens.upright, chosen_lean, camera_lens)
-  upright_meetings(edges, chosen_lean, camera_lens).filter_map(meeting => {
-    point = edge.fit(meeting, edges)
-    direction = camera_lens.direction(point)
-    lead = chosen_lean - lens.lean(direction)
+pub fn FaintEdges.new(leftovers: [Edge], max_lean: F64, camera_lens: Lens) -> FaintEdges {
+  upright = passing_near(leftovers, lens.upright, max_lean, camera_lens)
+  near = meetings(upright).filter(point => lens.lean(camera_lens.direction(point)) < max_lean)
+  FaintEdges { leftovers, max_lean, camera_lens, upright, meetings: near }
+}
+
+// The one point that they speak for most strongly, unless it's too faint.
+pub fn FaintEdges.likeliest_point(self) -> Point? {
+  point = edge.fit(try @meetings.max_by(each => edge.consensus(each, @upright)), @upright)
+  if chance.luck(point, @leftovers) <= faint_luck { point } else { none }
+}
+
+// Every point that they hint at. This is for when `max_lean` is the vertical's own lean, since it
+// takes less evidence for a point that leans far less than that.
+pub fn FaintEdges.all_points(self) -> List<Point> {
+  @meetings.map(meeting => edge.fit(meeting, @upright)).filter(point => {
+    lead = @max_lean - lens.lean(@camera_lens.direction(point))
     most_luck = if lead > far_more_upright { faintest_luck } else { faint_luck }
-    if chance.luck(point, leftovers) <= most_luck { direction } else { none }
+    chance.luck(point, @leftovers) <= most_luck
   })
 }

@@ -2,7 +2,7 @@
 // stair rails may outnumber the walls' edges, so this goes by the room's right angles.
 import ./edge { Edge, Point }
 import ./lens { Direction, Lens, lean }
-import ./second_look
+import ./rivals { Choice }
 import ./transform { Attitude }
 import ./vanishing { VanishingPoint }
 
@@ -11,20 +11,11 @@ pub const max_candidate_lean = 35.0
 
 // How many degrees of lean we'll correct. With more, the shot is deliberate or the edges are a
 // steep ceiling's, which is likelier if no corner of the room confirms them.
-const max_confirmed_lean = 20.0
-const max_unconfirmed_lean = 15.0
+pub const max_confirmed_lean = 20.0
+pub const max_unconfirmed_lean = 15.0
 
 // Photographers tilt far more than they roll, and rafters from a side wall look just like a roll.
 const max_unconfirmed_roll = 6.0
-
-// The vertical has to lean this many degrees less than any rival.
-const clear_lead = 10.0
-
-// Directions within this many degrees are two measurements of one, and not rivals.
-const same_direction = 5.0
-
-// Leans within this many degrees are equal, and differ only by rounding.
-const same_lean = 1e-9
 
 // The verticals have to span this much of the picture's radius to show how they converge.
 pub const min_spread = 0.2
@@ -45,44 +36,6 @@ pub type Doubt =
   | ambiguous_vertical
   | leans_too_far
   | no_crop
-
-fn is_confirmed(direction: Direction, all: [Direction]) -> Bool {
-  all.any(a => all.any(b => lens.is_corner(direction, a, b)))
-}
-
-// A direction that would have been believed by itself is always a rival.
-fn rival_lean(chosen: Direction, believed_lean: F64) -> F64 {
-  max(lean(chosen) + clear_lead, believed_lean)
-}
-
-// Whether it's a different direction, and leans by less than `lean_limit` degrees.
-fn is_rival(other: Direction, chosen: Direction, lean_limit: F64) -> Bool {
-  lens.degrees_between(other, chosen) > same_direction and lean(other) < lean_limit
-}
-
-// Two walls say where the vertical is even if no edge shows it, so each right angle is a rival too.
-fn has_rival(chosen: Direction, all: [Direction], lean_limit: F64) -> Bool {
-  all.any(a => is_rival(a, chosen, lean_limit))
-    or all.any(a => all.any(b => lens.is_square(a, b) and is_rival(a.cross(b), chosen, lean_limit)))
-}
-
-// Another corner, such as a mansard roof makes, is a rival even if it leans somewhat more. If the
-// lens isn't known, the room's own corner may show only through another one.
-fn has_rival_corner(chosen: Point, points: [Point], possible_lenses: [Lens]) -> Bool {
-  possible_lenses.any(tried => {
-    direction = tried.direction(chosen)
-    all = points.map(point => tried.direction(point))
-    lean_limit = rival_lean(direction, max_confirmed_lean)
-    all.any(other => is_rival(other, direction, lean_limit) and is_confirmed(other, all))
-  })
-}
-
-// Edges that are too faint to be listed can show a more upright direction too.
-fn is_faintly_outranked(chosen: Direction, leftovers: [Edge], camera_lens: Lens) -> Bool {
-  lean_limit = lean(chosen) - same_lean
-  faint = second_look.faint_directions(leftovers, lean_limit, camera_lens)
-  faint.any(other => is_rival(other, chosen, lean_limit))
-}
 
 // How far apart the lines pass the picture's center, with `strays` of them left out on each side.
 pub fn span(lines: [Edge], strays: Size = 0) -> F64 {
@@ -108,17 +61,19 @@ fn rests_on_one_line(found: VanishingPoint, camera_lens: Lens) -> Bool {
   false
 }
 
-fn needs_a_corner(direction: Direction) -> Bool {
-  lean(direction) > max_unconfirmed_lean
-    or Attitude.from_vertical(direction).roll.abs().to_degrees() > max_unconfirmed_roll
+fn leans_too_far(choice: Choice) -> Bool {
+  if choice.is_confirmed { return lean(choice.direction) > max_confirmed_lean }
+  lean(choice.direction) > max_unconfirmed_lean
+    or Attitude.from_vertical(choice.direction).roll.abs().to_degrees() > max_unconfirmed_roll
 }
 
 fn is_candidate(direction: Direction) -> Bool { lean(direction) <= max_candidate_lean }
 
 // Prefers a candidate that a corner confirms, and then the one that leans least.
 fn likeliest(all: [Direction]) -> Size? {
-  index =
-    try all.find_min_by(each => (not is_candidate(each), not is_confirmed(each, all), lean(each)))
+  index = try all.find_min_by(
+    each => (not is_candidate(each), not lens.makes_a_corner(each, all), lean(each))
+  )
   if is_candidate(all[index]) { index } else { none }
 }
 
@@ -161,7 +116,8 @@ pub spec fn is_in_corner_if_any(point: Point, points: [VanishingPoint], camera_l
     or every other in points { not is_in_corner(other.point, points, camera_lens) }
 }
 
-// Returns the position of the vertical vanishing point, or fails with the reason to doubt it.
+// Returns the position of the vertical vanishing point, or fails with the reason to doubt it. The
+// first reason that applies is given, so the `if`s are in the order of README.md's refusals.
 pub fn choose(
   points: [VanishingPoint],
   leftovers: [Edge],
@@ -185,39 +141,19 @@ pub fn choose(
   if points[index].lines.size < min_verticals { fail Doubt.too_few_verticals }
   if spread(points[index].lines) < min_spread { fail Doubt.verticals_too_close }
   if rests_on_one_line(points[index], camera_lens) { fail Doubt.rests_on_one_line }
-  if second_look.has_close_fit(points[index].point, points, leftovers, camera_lens) {
+
+  // If it's unclear which direction is meant, its lean says nothing, so these come before that.
+  choice = Choice(index, points, leftovers, camera_lens, possible_lenses)
+  if choice.has_close_fit() or choice.has_plain_rival() { fail Doubt.ambiguous_vertical }
+  if leans_too_far(choice) { fail Doubt.leans_too_far }
+
+  // These only refuse a vertical that would otherwise be believed, and may come in any order.
+  if choice.has_rival_corner()
+      or choice.is_left_out_of_a_corner()
+      or choice.has_more_upright_direction()
+      or choice.has_faint_rival() {
     fail Doubt.ambiguous_vertical
   }
-
-  if is_confirmed(all[index], all) {
-    if lean(all[index]) > max_confirmed_lean { fail Doubt.leans_too_far }
-
-    // A wrong lens misjudges how far faint verticals lean, so they're sought among all candidates.
-    var seen = points.map(each => each.point)
-    if second_look.faint_upright(leftovers, max_candidate_lean, camera_lens) is some(faint) {
-      seen.push(faint)
-    }
-
-    if has_rival_corner(points[index].point, seen, possible_lenses) {
-      fail Doubt.ambiguous_vertical
-    }
-  } else {
-    lean_limit = rival_lean(all[index], max_unconfirmed_lean)
-    if has_rival(all[index], all, lean_limit) { fail Doubt.ambiguous_vertical }
-    if needs_a_corner(all[index]) { fail Doubt.leans_too_far }
-
-    // A corner that leaves it out may be the room's, however far that leans, as in a stairwell.
-    if all.any(other => is_confirmed(other, all)) { fail Doubt.ambiguous_vertical }
-
-    faint = second_look.faint_upright(leftovers, lean_limit, camera_lens)
-    if faint is some(other) and is_rival(camera_lens.direction(other), all[index], lean_limit) {
-      fail Doubt.ambiguous_vertical
-    }
-  }
-
-  // Even a corner may be a roof's, so nothing is believed over a direction that's more upright.
-  if has_rival(all[index], all, lean(all[index]) - same_lean) { fail Doubt.ambiguous_vertical }
-  if is_faintly_outranked(all[index], leftovers, camera_lens) { fail Doubt.ambiguous_vertical }
 
   index
 }
