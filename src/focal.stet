@@ -70,9 +70,17 @@ pub fn possible_lenses(photo: Photo) -> List<Lens> {
   List.filled_by(focal_steps + 1, step => Lens { focal: shortest_focal * ratio.pow(F64(step)) })
 }
 
-// If the photo has marks, the first point is theirs, and only a corner with that one counts.
 pub fn lens_for(photo: Photo, points: [Point]) -> (Lens, Source) {
   if given_lens(photo) is some(given) { return (given, :given) }
-  found = if photo.has_marks() { estimate_with(points[0], points[1..]) } else { estimate(points) }
-  if found is some(estimated) { (estimated, :estimated) } else { (typical, :assumed) }
+  or_assumed(estimate(points))
+}
+
+// With marks, only a corner that includes their point counts.
+pub fn lens_for_marks(photo: Photo, marks_point: Point, others: [Point]) -> (Lens, Source) {
+  if given_lens(photo) is some(given) { return (given, :given) }
+  or_assumed(estimate_with(marks_point, others))
+}
+
+fn or_assumed(estimated: Lens?) -> (Lens, Source) {
+  if estimated is some(found) { (found, :estimated) } else { (typical, :assumed) }
 }

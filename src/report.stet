@@ -116,7 +116,19 @@ pub fn estimate(photo: Photo, thresholds: Thresholds = Thresholds {}) -> Report 
   // The report has each point rounded. This is where they are exactly.
   spec least_px = thresholds.min_length_px(photo.frame)
   spec marks_point = marks.vertical_point(photo, least_px) catch _ { none }
-  spec exact = vanishing.find(photo, least_px, marks_point)
+  spec exact = if marks_point is some(point) {
+    found = vanishing.find_with_marks(photo, least_px, point)
+    [found.vertical] + found.others
+  } else {
+    vanishing.find(photo, least_px)
+  }
+
+  spec used_lens = if marks_point is some(point) {
+    others = vanishing.find_with_marks(photo, least_px, point).others
+    focal.lens_for_marks(photo, point, others.map(each => each.point)).0
+  } else {
+    focal.lens_for(photo, exact.map(each => each.point)).0
+  }
 
   // Every point is listed, unless a photo with marks is sent for review.
   claim result.vanishing_points.size
@@ -131,7 +143,6 @@ pub fn estimate(photo: Photo, thresholds: Thresholds = Thresholds {}) -> Report 
   // Either it's the vertical's point that is made upright, or the photo is left exactly as it was.
   claim match result.verdict.value {
     :straightened(found) => {
-      used_lens = focal.lens_for(photo, exact.map(each => each.point)).0
       found.vertical < result.vanishing_points.size
         and result.straightens(found, exact[found.vertical].point, used_lens, photo.frame)
     }
@@ -165,33 +176,65 @@ pub fn estimate(photo: Photo, thresholds: Thresholds = Thresholds {}) -> Report 
 
   // No photo without marks is straightened if its listed points show a more upright direction.
   claim if not photo.has_marks() and result.verdict.value is :straightened(found) {
-    used_lens = focal.lens_for(photo, exact.map(each => each.point)).0
     vertical.is_most_upright(exact[found.vertical].point, exact, used_lens)
   }
 
   // Nor is one straightened if its listed points make a corner and its vertical is in none.
   claim if not photo.has_marks() and result.verdict.value is :straightened(found) {
-    used_lens = focal.lens_for(photo, exact.map(each => each.point)).0
     vertical.is_in_corner_if_any(exact[found.vertical].point, exact, used_lens)
   }
 
-  frame = photo.frame
-  min_length_px = thresholds.min_length_px(frame)
-  marked = marks.vertical_point(photo, min_length_px) catch doubt {
+  min_length_px = thresholds.min_length_px(photo.frame)
+  agreed = marks.vertical_point(photo, min_length_px) catch doubt {
     return for_review(photo, [], doubt)
   }
 
-  points = vanishing.find(photo, min_length_px, marked)
-  supports =
-    points.map(each => Support { point: in_pixels(each.point, frame), segments: each.segments })
+  match agreed {
+    some(point) => with_marks(photo, min_length_px, point)
+    none => without_marks(photo, min_length_px, thresholds.min_verticals)
+  }
+}
+
+fn without_marks(photo: Photo, min_length_px: F64, min_verticals: MinVerticals) -> Report {
+  points = vanishing.find(photo, min_length_px)
   (camera_lens, focal_source) = focal.lens_for(photo, points.map(each => each.point))
-  index = choose_vertical(photo, points, camera_lens, thresholds) catch doubt {
-    return for_review(photo, supports, doubt)
+  leftovers = vanishing.leftovers(photo, min_length_px, points)
+  lenses = focal.possible_lenses(photo)
+  index = vertical.choose(points, leftovers, camera_lens, lenses, min_verticals) catch doubt {
+    return for_review(photo, supports(points, photo.frame), doubt)
   }
 
+  straightened(photo, points, index, camera_lens, focal_source)
+    else for_review(photo, supports(points, photo.frame), :no_crop)
+}
+
+// The marks' point is the vertical and is listed first, and no other point can cast doubt on it.
+// If the photo goes for review all the same, it lists no points.
+fn with_marks(photo: Photo, min_length_px: F64, marks_point: Point) -> Report {
+  found = vanishing.find_with_marks(photo, min_length_px, marks_point)
+  (camera_lens, focal_source) =
+    focal.lens_for_marks(photo, marks_point, found.others.map(each => each.point))
+  if marks.lean_too_far(marks_point, camera_lens) { return for_review(photo, [], :leans_too_far) }
+  straightened(photo, [found.vertical] + found.others, 0, camera_lens, focal_source)
+    else for_review(photo, [], :no_crop)
+}
+
+fn supports(points: [VanishingPoint], frame: Frame) -> List<Support> {
+  points.map(each => Support { point: in_pixels(each.point, frame), segments: each.segments })
+}
+
+// Stands the point at `index` upright. Returns none if that leaves no crop.
+fn straightened(
+  photo: Photo,
+  points: [VanishingPoint],
+  index: Size,
+  camera_lens: Lens,
+  focal_source: focal.Source,
+) -> Report? {
+  frame = photo.frame
   attitude = Attitude.from_vertical(camera_lens.direction(points[index].point))
   straightening = transform.straightening(attitude, camera_lens, frame)
-  inside = crop.largest(straightening, frame) else return for_review(photo, supports, :no_crop)
+  inside = try crop.largest(straightening, frame)
   verdict = Verdict.straightened(Estimate {
     tilt_degrees: rounded(attitude.tilt.to_degrees(), 2),
     roll_degrees: rounded(attitude.roll.to_degrees(), 2),
@@ -206,7 +249,7 @@ pub fn estimate(photo: Photo, thresholds: Thresholds = Thresholds {}) -> Report 
     verdict: Flat { value: verdict },
     transform: straightening,
     crop: inside,
-    vanishing_points: supports,
+    vanishing_points: supports(points, frame),
   }
 }
 
@@ -246,26 +289,11 @@ pub fn Report.cropped_to(take self, aspect: Shape, photo: Photo) -> Report {
   }
 
   if @verdict.value is :review(_) { return self }
-  shaped = crop.largest_of_shape(aspect, @transform, photo.frame)
-    else return for_review(photo, @vanishing_points, :no_crop)
-  Report { ..self, crop: shaped }
-}
-
-// A reviewer's marks give the first point, and no other point can cast doubt on it.
-fn choose_vertical(
-  photo: Photo,
-  points: [VanishingPoint],
-  camera_lens: Lens,
-  thresholds: Thresholds,
-) -> Size {
-  if photo.has_marks() {
-    if marks.lean_too_far(points[0].point, camera_lens) { fail Doubt.leans_too_far }
-    return 0
+  if crop.largest_of_shape(aspect, @transform, photo.frame) is some(shaped) {
+    return Report { ..self, crop: shaped }
   }
 
-  leftovers = vanishing.leftovers(photo, thresholds.min_length_px(photo.frame), points)
-  lenses = focal.possible_lenses(photo)
-  vertical.choose(points, leftovers, camera_lens, lenses, thresholds.min_verticals)
+  for_review(photo, if photo.has_marks() { [] } else { @vanishing_points }, :no_crop)
 }
 
 fn marked_flag(photo: Photo) -> Bool? {
@@ -279,6 +307,6 @@ fn for_review(photo: Photo, take vanishing_points: List<Support>, reason: Doubt)
     verdict: Flat { value: :review(Review { reason }) },
     transform: transform.unchanged,
     crop: crop.whole(photo.frame),
-    vanishing_points: if photo.has_marks() { [] } else { vanishing_points },
+    vanishing_points,
   }
 }

@@ -26,6 +26,12 @@ pub data VanishingPoint {
   lines: List<Edge>,     // the longest supporter on each separate line
 }
 
+// The points of a photo with marks.
+pub data MarkedPoints { vertical: VanishingPoint, others: List<VanishingPoint> }
+
+// What one search found. It's doubted if luck could explain it among the edges that were searched.
+data Finding { found: VanishingPoint, is_doubted: Bool }
+
 fn strongest_point(edges: [Edge], edit rng: random.Rng) -> Point? {
   if edges.size < 2 { return none }
 
@@ -92,16 +98,30 @@ pub spec fn are_witnesses(lines: [Edge], photo: Photo, indexes: [Size]) -> Bool 
     and every line in lines { is_listed(line, photo, indexes) }
 }
 
-pub spec fn starts_with_all_of(
-  found: [VanishingPoint],
-  point: Point,
-  photo: Photo,
-  min_length_px: F64,
-) -> Bool {
-  found.size > 0 and identical(found[0].point, point) and every index in 0..photo.segments.size {
-    if is_usable(photo, index, min_length_px) and edge_at(photo, index).aims_at(point) {
-      found[0].segments.has(index)
-    }
+// Its segments are listed once each and aim at it, and its lines are separate ones among them.
+spec fn VanishingPoint.is_consistent(self, photo: Photo) -> Bool {
+  is_rising(@segments)
+    and all_aim_at(@point, photo, @segments)
+    and are_witnesses(@lines, photo, @segments)
+}
+
+spec fn VanishingPoint.is_drawn_from(self, pool: [Size]) -> Bool {
+  every index in @segments { pool.has(index) }
+}
+
+// None of its segments is very short or ignored.
+spec fn VanishingPoint.has_only_usable(self, photo: Photo, min_length_px: F64) -> Bool {
+  every index in @segments { is_usable(photo, index, min_length_px) }
+}
+
+spec fn are_apart(first: VanishingPoint, second: VanishingPoint) -> Bool {
+  every index in second.segments { not first.segments.has(index) }
+}
+
+// No segment supports two of the points.
+spec fn are_all_apart(points: [VanishingPoint]) -> Bool {
+  every j in 0..points.size {
+    every i in 0..j { are_apart(points[i], points[j]) }
   }
 }
 
@@ -120,24 +140,31 @@ fn usable_segments(photo: Photo, min_length_px: F64) -> List<Size> {
   usable
 }
 
-fn take_supporters(edit pool: List<Size>, photo: Photo, point: Point) -> List<Size> {
+// Takes the point's supporters out of the pool.
+fn gather(edit pool: List<Size>, photo: Photo, point: Point) -> VanishingPoint {
   proved require is_rising(pool)
 
-  claim all_aim_at(point, photo, result)
-  claim is_rising(result) and is_rising(pool)
-  claim every index in result { (old pool).has(index) }
-  claim every index in pool { (old pool).has(index) and not result.has(index) }
+  claim identical(result.point, point)
+  claim result.is_consistent(photo) and result.is_drawn_from(old pool)
+  claim is_rising(pool)
+  claim every index in pool { (old pool).has(index) and not result.segments.has(index) }
   claim every index in old pool {
-    if edge_at(photo, index).aims_at(point) { result.has(index) }
+    if edge_at(photo, index).aims_at(point) { result.segments.has(index) }
   }
 
-  var supporters = List<Size>(), others = List<Size>()
+  var segments = List<Size>(), others = List<Size>()
   for index in pool {
-    if edge_at(photo, index).aims_at(point) { supporters.push(index) } else { others.push(index) }
+    if edge_at(photo, index).aims_at(point) { segments.push(index) } else { others.push(index) }
   }
 
   pool = others
-  supporters
+  lines = edge.separate_lines(longest_first(photo, segments))
+  VanishingPoint { point, segments, lines }
+}
+
+fn has_run_dry(findings: [Finding]) -> Bool {
+  findings.size >= usual_searches
+    and findings.last_items(barren_searches).all(each => each.is_doubted)
 }
 
 // The edges that a coincidence adds to the clutter. If they're mostly pieces, each line counts
@@ -151,96 +178,104 @@ fn as_strays(lucky: VanishingPoint, photo: Photo) -> List<Edge> {
 // Whether luck could explain the point among the strays. An edge that aims better at a `later`
 // point doesn't speak for it, or one broken beam could make a point with a few that it took from
 // the walls.
-fn is_still_lucky(doubted: VanishingPoint, later: [Point], strays: [Edge], photo: Photo) -> Bool {
+fn is_still_lucky(
+  doubted: VanishingPoint,
+  later: [VanishingPoint],
+  strays: [Edge],
+  photo: Photo,
+) -> Bool {
   own = searched(photo, doubted.segments)
-    .filter(each => not later.any(point => each.vote(point) > each.vote(doubted.point)))
+    .filter(each => not later.any(other => each.vote(other.point) > each.vote(doubted.point)))
   edges = (own + strays).sorted_by(each => -each.length)
   chance.is_coincidence(doubted.point, edges.first_items(searched_edges))
 }
 
-// Returns the positions of the `doubted` points that are to be dropped, the last first. Each was
-// judged against the whole pool, but a later point's edges weren't clutter after all. That matters
-// most to a few lines in many pieces, which get so many votes that they're found early.
-fn coincidences(
-  found: [VanishingPoint],
-  doubted: [Size],
-  photo: Photo,
-  pool: [Size],
-) -> List<Size> {
-  claim every index in result { doubted.has(index) }
+// Drops the doubted points that luck could still explain. Each was judged against the whole pool,
+// but a later point's edges weren't clutter after all, so this goes from the last to the first.
+// That matters most to a few lines in many pieces, which get so many votes that they're found
+// early.
+fn without_coincidences(findings: [Finding], unused: [Size], photo: Photo) -> List<VanishingPoint> {
+  proved require are_all_apart(findings.map(each => each.found))
 
-  var lucky = List<Size>(), later = List<Point>(), strays = searched(photo, pool)
-  for index, each in reverse found {
-    if doubted.has(index) and is_still_lucky(each, later, strays, photo) {
-      lucky.push(index)
-      strays += as_strays(each, photo)
+  claim are_all_apart(result)
+  claim every kept in result {
+    any each in findings { identical(each.found, kept) }
+  }
+
+  var later = List<VanishingPoint>(), strays = searched(photo, unused)
+  for each in reverse findings {
+    if each.is_doubted and is_still_lucky(each.found, later, strays, photo) {
+      strays += as_strays(each.found, photo)
     } else {
-      later.push(each.point)
+      later.insert(0, each.found)
     }
   }
 
-  lucky
+  later
 }
 
-// Returns the photo's vanishing points, in the order that they were found. A `marked` point takes
-// the place of the first search, and is believed however few segments aim at it. The walls are then
-// known, so there are no extra searches for them.
-pub fn find(photo: Photo, min_length_px: F64, marked: Point? = none) -> List<VanishingPoint> {
-  // No segment supports two points, or is listed twice.
-  claim every j in 0..result.size {
-    every i in 0..j {
-      every index in result[j].segments { not result[i].segments.has(index) }
-    }
-  }
+// Returns the points among the pool's segments, in the order that they were found.
+fn search(take pool: List<Size>, photo: Photo, most_searches: Int) -> List<VanishingPoint> {
+  proved require is_rising(pool)
 
-  claim every each in result { is_rising(each.segments) }
-
-  // A very short or ignored segment supports nothing.
-  claim every each in result {
-    every index in each.segments { is_usable(photo, index, min_length_px) }
-  }
-
-  // A point's segments aim at it, and its lines are separate ones among them.
-  claim every each in result { all_aim_at(each.point, photo, each.segments) }
-  claim every each in result { are_witnesses(each.lines, photo, each.segments) }
-
-  // A marked point comes first, with every usable segment that aims at it.
-  claim if marked is some(point) { starts_with_all_of(result, point, photo, min_length_px) }
-
-  var pool = usable_segments(photo, min_length_px)
+  claim are_all_apart(result)
+  claim every each in result { each.is_consistent(photo) and each.is_drawn_from(old pool) }
 
   // Every photo starts from the same seed, so its answer never depends on the rest of the batch.
-  var rng = random.new(0), found = List<VanishingPoint>(), doubted = List<Size>()
-  for search in 0..max_searches {
-    invariant every index in pool { is_usable(photo, index, min_length_px) }
-    invariant every each in found {
-      every index in pool { not each.segments.has(index) }
+  var rng = random.new(0), findings = List<Finding>()
+  while findings.size < most_searches and not has_run_dry(findings) {
+    invariant every index in pool { (old pool).has(index) }
+    invariant every each in findings {
+      each.found.is_consistent(photo)
+        and each.found.is_drawn_from(old pool)
+        and every index in pool { not each.found.segments.has(index) }
     }
 
-    invariant if marked is not none { not doubted.has(0) }
-    invariant if search == 0 {
-      found.is_empty() and pool == usable_segments(photo, min_length_px)
-    } else if marked is some(first) {
-      starts_with_all_of(found, first, photo, min_length_px)
-    }
-
-    is_barren = doubted.count(index => index >= search - barren_searches) == barren_searches
-    if search >= usual_searches and (is_barren or marked is not none) { break }
+    invariant are_all_apart(findings.map(each => each.found))
 
     edges = searched(photo, pool)
-    given = if search == 0 { marked } else { none }
-    point = given else strongest_point(edges, edit rng) else break
-    segments = take_supporters(edit pool, photo, point)
+    point = strongest_point(edges, edit rng) else break
 
-    // A coincidence's edges stay out of the pool, or the next search would find it again.
-    if given is none and chance.is_coincidence(point, edges) { doubted.push(search) }
-    lines = edge.separate_lines(longest_first(photo, segments))
-    found.push(VanishingPoint { point, segments, lines })
+    // Even a doubted point's edges leave the pool, or the next search would find it again.
+    found = gather(edit pool, photo, point)
+    findings.push(Finding { found, is_doubted: chance.is_coincidence(point, edges) })
   }
 
-  for index in coincidences(found, doubted, photo, pool) { _ = found.remove(index) }
+  without_coincidences(findings, pool, photo)
+}
 
-  found
+// Returns the vanishing points of a photo without marks, in the order that they were found.
+pub fn find(photo: Photo, min_length_px: F64) -> List<VanishingPoint> {
+  claim are_all_apart(result)
+  claim every each in result {
+    each.is_consistent(photo) and each.has_only_usable(photo, min_length_px)
+  }
+
+  search(usable_segments(photo, min_length_px), photo, max_searches)
+}
+
+// The marks' point takes the place of the first search, and is believed however few segments aim at
+// it. The walls are then known, so there are no extra searches for them.
+pub fn find_with_marks(photo: Photo, min_length_px: F64, marks_point: Point) -> MarkedPoints {
+  claim are_all_apart(result.others)
+  claim every each in result.others { are_apart(result.vertical, each) }
+  claim result.vertical.is_consistent(photo)
+  claim result.vertical.has_only_usable(photo, min_length_px)
+  claim every each in result.others {
+    each.is_consistent(photo) and each.has_only_usable(photo, min_length_px)
+  }
+
+  // The vertical is the marks' point, with every usable segment that aims at it.
+  claim identical(result.vertical.point, marks_point)
+  claim every index in 0..photo.segments.size {
+    if is_usable(photo, index, min_length_px) and edge_at(photo, index).aims_at(marks_point) {
+      result.vertical.segments.has(index)
+    }
+  }
+
+  var pool = usable_segments(photo, min_length_px)
+  vertical = gather(edit pool, photo, marks_point)
+  MarkedPoints { vertical, others: search(pool, photo, usual_searches - 1) }
 }
 
 // The longest of the edges that could have supported a point, and don't.
