@@ -2,6 +2,9 @@
 // placement.stet finds the best place for each. proofs/shaped_crop.stet shows why it misses none.
 part of crop
 
+// A crop's size in pixels, wherever it's placed.
+data Dimensions { width: Side, height: Side }
+
 // A whole-pixel point comes from inside the photo if its product with each of these is at least 0.
 fn exact_sides(back: Exact, frame: Frame) -> List<ExactRow> {
   claim every crop: Crop {
@@ -26,12 +29,12 @@ fn far_side(row: ExactRow, w: ExactRow, side: Side) -> ExactRow {
 }
 
 // Keeps a crop of this size on the inside, by whichever of its corners is nearest the side.
-fn limit_from(side: ExactRow, size: Frame) -> placement.Limit {
+fn limit_from(side: ExactRow, size: Dimensions) -> Limit {
   base = side[2] + min(side[0], 0) * size.width + min(side[1], 0) * size.height
-  placement.Limit { per_left: side[0], per_top: side[1], base }
+  Limit { per_left: side[0], per_top: side[1], base }
 }
 
-fn most_central(size: Frame, all_sides: [ExactRow], frame: Frame) -> Crop? {
+fn most_central(size: Dimensions, all_sides: [ExactRow], frame: Frame) -> Crop? {
   require size.width <= frame.width, size.height <= frame.height
   claim if result is some(found) { found.has_size(size) and found.is_within(all_sides, frame) }
   claim every other: Crop {
@@ -63,9 +66,9 @@ fn most_central(size: Frame, all_sides: [ExactRow], frame: Frame) -> Crop? {
 
 // The largest multiple of the shape that would fit, if its corners could be between pixels.
 fn likely_multiple(shape: Shape, to_original: Matrix, frame: Frame) -> Int {
-  unit = Frame { width: shape.width, height: shape.height }
-  best = optimum(limits(to_original, frame, proportions: unit)) else return 0
-  (best.z / unit.radius()).floor().to_int_clamped(0, photo.max_side)
+  proportions = vec2(F64(shape.width), F64(shape.height))
+  proposed = inscribed.largest(proportions, to_original, frame) else return 0
+  (2.0 * proposed.half_size.x / proportions.x).floor().to_int_clamped(0, photo.max_side)
 }
 
 // Wherever a multiple fits, so does each smaller one, so this steps up or down from a guess. That
@@ -100,7 +103,7 @@ fn largest_within(shape: Shape, all_sides: [ExactRow], frame: Frame, guess: Int)
     }
 
     multiple = guess.clamp(fitting + 1, too_large - 1)
-    size = Frame { width: multiple * shape.width, height: multiple * shape.height }
+    size = Dimensions { width: multiple * shape.width, height: multiple * shape.height }
     if most_central(size, all_sides, frame) is some(found) {
       best = found
       fitting = multiple

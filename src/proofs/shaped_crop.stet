@@ -2,11 +2,11 @@
 // picture's sides whenever the whole crop is.
 part of crop
 
-spec fn Crop.has_size(self, size: Frame) -> Bool {
+spec fn Crop.has_size(self, size: Dimensions) -> Bool {
   @right - @left == size.width and @bottom - @top == size.height
 }
 
-spec fn Crop.can_hold(self, size: Frame) -> Bool {
+spec fn Crop.can_hold(self, size: Dimensions) -> Bool {
   @right - @left >= size.width and @bottom - @top >= size.height
 }
 
