@@ -1,9 +1,10 @@
-// These tests run the real main on a simulated machine.
+// Every test here runs the real main on a simulated machine.
 import server/scenarios { CommandResult, run_command }
 import ./crop { Crop }
 import ./rooms { Kind }
 
 const examples: Str = embed "../examples/photos.jsonl"
+const attic: Str = embed "../examples/attic.jsonl"
 
 const stairs_report = `{"status":"straightened","id":"stairs","transform":{"to_corrected":[`
   + "[1.000000000000,0.100000000000,-30.000000000000],"
@@ -22,22 +23,33 @@ fn with_tool(scene: fn()) {
 }
 
 // In a file of cases, each photo's line is followed by its exact report.
+const mark_cases: Str = embed "../test/cases/marks.jsonl"
 const refusal_cases: Str = embed "../test/cases/refusals.jsonl"
+const roof_cases: Str = embed "../test/cases/roofs.jsonl"
+const shape_cases: Str = embed "../test/cases/shapes.jsonl"  // The reports are without --aspect.
+const wall_cases: Str = embed "../test/cases/walls.jsonl"  // In each, the walls are easily missed.
 
-data Case { photo: Text, report: Text }
+data Case { input: Text, output: Text }
 
-fn case_for(id: Str, cases: Str) -> Case {
-  lines = cases.lines()
-  index = lines.find_where(line => line.contains(`"id":` + json.quote(id))) else panic("no such id")
-  Case { photo: lines[index], report: lines[index + 1] }
+// All the photos with these ids, and their reports.
+fn case_for(cases: Str, ids: [Str]) -> Case {
+  var input = "", output = ""
+  for id in ids {
+    if not cases.contains(json.quote(id)) { panic("no photo has this id") }
+    for pair in cases.lines().chunks(2) {
+      if not pair[0].contains(json.quote(id)) { continue }
+      input.add("{pair[0]}\n")
+      output.add("{pair[1]}\n")
+    }
+  }
+
+  Case { input, output }
 }
 
-// Runs the photos with these ids as one batch.
 fn expect_reports(cases: Str, ids: [Str], options: Str = "") {
-  batch = ids.map(id => case_for(id, cases))
+  Case { input, output } = case_for(cases, ids)
   with_tool(() => {
-    expect run_command(options, input: batch.map(each => "{each.photo}\n").join(""))
-      == CommandResult { stdout: batch.map(each => "{each.report}\n").join("") }
+    expect run_command(options, input) == CommandResult { stdout: output }
   })
 }
 
@@ -134,11 +146,11 @@ test "each kind of invalid line says what's wrong, and a little overshoot is fin
 }
 
 test "a named file is read in place of standard input, and may end in CR LF" with scenarios {
-  tilted = case_for("tilted", refusal_cases)
+  tilted = case_for(refusal_cases, ["tilted"])
   with_tool(() => {
-    scenarios.write_file("day.jsonl", "{tilted.photo}\r\n")
+    scenarios.write_file("day.jsonl", tilted.input.replace("\n", "\r\n"))
     expect run_command("day.jsonl", input: `{"id":"empty","width":160,"height":120,"segments":[]}`)
-      == CommandResult { stdout: "{tilted.report}\n" }
+      == CommandResult { stdout: tilted.output }
   })
 }
 
@@ -162,78 +174,59 @@ test "a photo for review keeps its reason and its whole picture with --aspect" w
   expect_reports(refusal_cases, ["four-doors", "tilted-more"], "--aspect 16:9")
 }
 
-// Each photo's report is on the same line of the other file.
-const roofs: Str = embed "../test/roofs.jsonl"
-const roof_reports: Str = embed "../test/roof_reports.jsonl"
-
-fn expect_roof_report(id: Str) {
-  index =
-    roofs.lines().find_where(line => line.contains(json.quote(id))) else panic("no such photo")
-  expect report_on(roofs.lines()[index], Thresholds {}, none) == roof_reports.lines()[index]
-}
-
 // Only the roof makes a corner. The second has no focal length, and the third has no verticals.
-test "a nearly level photo isn't tipped over to suit a mansard roof" {
-  expect_roof_report(each("mansard", "side-mansard", "bare-mansard"))
+test "a nearly level photo isn't tipped over to suit a mansard roof" with scenarios {
+  expect_reports(roof_cases, [each("mansard", "side-mansard", "bare-mansard")])
 }
 
-test "a good room goes for review if its ceiling looks more upright than its walls" {
-  expect_roof_report("upright-slope")
+test "a good room goes for review if its ceiling looks more upright than its walls" with scenarios {
+  expect_reports(roof_cases, ["upright-slope"])
 }
 
-test "a room is straightened if nothing looks more upright than its walls" {
-  expect_roof_report(each("steep-slope", "shallow-ceiling", "looking-down"))
-}
-
-// These are paired in the same way.
-const reviewed: Str = embed "../test/reviewed.jsonl"
-const reviewed_reports: Str = embed "../test/reviewed_reports.jsonl"
-
-fn expect_reviewed_report(id: Str, options: Str = "") {
-  photos = reviewed.lines().filter(line => line.contains(json.quote(id)))
-  reports = reviewed_reports.lines().filter(line => line.contains(json.quote(id)))
-  with_tool(() => {
-    expect run_command(options, input: photos.join("\n"))
-      == CommandResult { stdout: reports.join("\n") + "\n" }
-  })
+test "a room is straightened if nothing looks more upright than its walls" with scenarios {
+  expect_reports(roof_cases, [each("steep-slope", "shallow-ceiling", "looking-down")])
 }
 
 test "ignoring the rafters settles an attic, if enough verticals are left" with scenarios {
-  expect_reviewed_report(each("no-rafters", "four-left"))
+  expect_reports(mark_cases, [each("no-rafters", "four-left")])
 }
 
 test "marking three of its walls' edges settles an attic that went for review" with scenarios {
-  expect_reviewed_report("attic")
+  expect_reports(mark_cases, ["attic"])
 }
 
-const attic: Str = embed "../examples/attic.jsonl"
-
-test "wrong marks that agree are believed" {
-  printed = report_on(attic.lines()[1].replace("[0,2,5]", "[6,9,13]"), Thresholds {}, none)
-  expect printed.contains(
-    `"vanishing_points":[{"point":[20,960,1],"segments":[6,7,8,9,10,11,12,13]}`
-  )
-  expect printed.ends_with(`"vertical":0}`)
+test "wrong marks that agree are believed" with scenarios {
+  with_tool(() => {
+    printed = run_command("", input: attic.lines()[1].replace("[0,2,5]", "[6,9,13]")).stdout
+    expect printed.contains(
+      `"vanishing_points":[{"point":[20,960,1],"segments":[6,7,8,9,10,11,12,13]}`
+    )
+    expect printed.ends_with(`"vertical":0}` + "\n")
+  })
 }
 
 test "three marks are enough, whatever --min-verticals says" with scenarios {
-  expect_reviewed_report("bare", "--min-verticals 8")
+  expect_reports(mark_cases, ["bare"], "--min-verticals 8")
 }
 
 test "marks are believed up to a lean of 35 degrees" with scenarios {
-  expect_reviewed_report(each("stairwell", "steeper"))
+  expect_reports(mark_cases, [each("stairwell", "steeper")])
 }
 
 test "only a corner with the marked vertical gives the focal length" with scenarios {
-  expect_reviewed_report(each("corner", "roof-corner"))
+  expect_reports(mark_cases, [each("corner", "roof-corner")])
 }
 
 test "marks that disagree, are too few or are too close go for review" with scenarios {
-  expect_reviewed_report(each("rafter-marked", "two-lines", "one-door"))
+  expect_reports(mark_cases, [each("rafter-marked", "two-lines", "one-door")])
 }
 
 test "--min-length applies to marks" with scenarios {
-  expect_reviewed_report(each("short-mark", "short-and-alone", "long-marks"), "--min-length 27")
+  expect_reports(
+    mark_cases,
+    [each("short-mark", "short-and-alone", "long-marks")],
+    "--min-length 27",
+  )
 }
 
 test "a wrong number comes after other problems, plumb's first, and then one in both lists"
@@ -256,18 +249,8 @@ test "a wrong number comes after other problems, plumb's first, and then one in 
   })
 }
 
-// These are paired in the same way, with the reports that they get without --aspect.
-const shaped: Str = embed "../test/shaped.jsonl"
-const shaped_reports: Str = embed "../test/shaped_reports.jsonl"
-
-fn line_for(id: Str, lines: Str) -> Text {
-  lines.lines().first_where(line => line.contains(json.quote(id))) else panic("no such photo")
-}
-
 test "without --aspect, a crop has the photo's own shape" with scenarios {
-  with_tool(() => {
-    expect run_command("", input: shaped) == CommandResult { stdout: shaped_reports }
-  })
+  expect_reports(shape_cases, ["lounge", "kitchen", "hall", "stairwell", "level", "tall"])
 }
 
 test "--aspect gives the largest and most central crop of its shape, and changes nothing else"
@@ -283,11 +266,12 @@ test "--aspect gives the largest and most central crop of its shape, and changes
     ("tall", "3:2", Crop { left: 0, top: 40, right: 120, bottom: 120 }),
   )
 
-  (before, some(rest)) = line_for(id, shaped_reports).cut_text(`"crop":`) else panic("no crop")
+  plain = case_for(shape_cases, [id])
+  (before, some(rest)) = plain.output.cut_text(`"crop":`) else panic("no crop")
   after = rest.cut('}').1 else panic("the crop has no end")
   with_tool(() => {
-    expect run_command("--aspect {aspect}", input: line_for(id, shaped))
-      == CommandResult { stdout: "{before}\"crop\":{json.encode(expected)}{after}\n" }
+    expect run_command("--aspect {aspect}", input: plain.input)
+      == CommandResult { stdout: "{before}\"crop\":{json.encode(expected)}{after}" }
   })
 }
 
@@ -296,7 +280,7 @@ test "a photo that the shape doesn't fit is left unchanged, and sent for review"
     .replace("[]", `[{"point":[104,-470,1],"segments":[0,1,2,3,4,5]}]`)
     .replace("too_few_verticals", "no_crop")
   with_tool(() => {
-    expect run_command("--aspect 191:100", input: line_for("lounge", shaped))
+    expect run_command("--aspect 191:100", input: case_for(shape_cases, ["lounge"]).input)
       == CommandResult { stdout: "{expected}\n" }
   })
 }
@@ -304,41 +288,34 @@ test "a photo that the shape doesn't fit is left unchanged, and sent for review"
 test "a wrong --aspect exits with 2, and answers no photo" with scenarios {
   wrong = each("4:0", "1.5:1", "20000:10000", "-4:3", "16", "")
   with_tool(() => {
-    run = run_command("--aspect {wrong}", input: line_for("lounge", shaped))
+    run = run_command("--aspect {wrong}", input: case_for(shape_cases, ["lounge"]).input)
     expect run.exit_code == 2 and run.stdout == "" and run.stderr.contains("--aspect")
   })
 }
 
-// These are paired in the same way. In each, the walls are easily missed.
-const walls: Str = embed "../test/walls.jsonl"
-const wall_reports: Str = embed "../test/wall_reports.jsonl"
-
-fn expect_wall_report(id: Str) {
-  expect report_on(line_for(id, walls), Thresholds {}, none) == line_for(id, wall_reports)
+test "a room whose verticals come in pieces isn't tipped over to suit its roof" with scenarios {
+  expect_reports(wall_cases, ["mansard-in-pieces"])
 }
 
-test "a room whose verticals come in pieces isn't tipped over to suit its roof" {
-  expect_wall_report("mansard-in-pieces")
+test "five posts in pieces are enough, and four are listed but too few" with scenarios {
+  expect_reports(wall_cases, [each("five-posts", "four-posts")])
 }
 
-test "five posts in pieces are enough, and four are listed but too few" {
-  expect_wall_report(each("five-posts", "four-posts"))
+test "clutter that hides a room's verticals doesn't tip it over" with scenarios {
+  expect_reports(wall_cases, ["cluttered-mansard"])
 }
 
-test "clutter that hides a room's verticals doesn't tip it over" {
-  expect_wall_report("cluttered-mansard")
+test "a shot up a stairwell isn't straightened to the rails, with or without its focal length"
+    with scenarios {
+  expect_reports(wall_cases, [each("up-the-stairs", "no-lens")])
 }
 
-test "a shot up a stairwell isn't straightened to the rails, with or without its focal length" {
-  expect_wall_report(each("up-the-stairs", "no-lens"))
+test "a room whose only corner is its gable's needs marks, or a corner of its own" with scenarios {
+  expect_reports(wall_cases, [each("gable", "gable-marked", "gable-with-end-wall")])
 }
 
-test "a room whose only corner is its gable's needs marks, or a corner of its own" {
-  expect_wall_report(each("gable", "gable-marked", "gable-with-end-wall"))
-}
-
-test "furniture that's set at an angle doesn't hide the walls" {
-  expect_wall_report("rug-bed-and-sofa")
+test "furniture that's set at an angle doesn't hide the walls" with scenarios {
+  expect_reports(wall_cases, ["rug-bed-and-sofa"])
 }
 
 fn line_of(room: Photo) -> Text {
@@ -400,12 +377,4 @@ test "a wrong option or a missing file exits with 2, and no input is fine" with 
 
     expect run_command("") == CommandResult {}
   })
-}
-
-test "a damaged line is refused or answered, and never crashes" (position: u16, new_byte: u8?) {
-  fields = each(`"segments"`, `"plumb":[0,2,5],"ignore":[6],"segments"`)
-  var line = examples.lines()[0].replace(`"segments"`, fields).into_bytes()
-  index = Int(position) % line.size
-  if new_byte is some(byte) { line[index] = byte } else { line.truncate(index) }
-  _ = report.estimate(Photo.parse(line) catch _ { return })
 }

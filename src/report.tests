@@ -251,6 +251,16 @@ test "degenerate segments still get a report with finite numbers" (
   }
 }
 
+const examples: Str = embed "../examples/photos.jsonl"
+
+test "a damaged line is refused or answered, and never crashes" (position: u16, new_byte: u8?) {
+  fields = each(`"segments"`, `"plumb":[0,2,5],"ignore":[6],"segments"`)
+  var line = examples.lines()[0].replace(`"segments"`, fields).into_bytes()
+  index = Int(position) % line.size
+  if new_byte is some(byte) { line[index] = byte } else { line.truncate(index) }
+  _ = estimate(Photo.parse(line) catch _ { return })
+}
+
 // The claims share their geometry with the code. These measure a report afresh, in pixels.
 fn run_of(segment: Segment) -> Vec2<F64> { segment.to - segment.from }
 
