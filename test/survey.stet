@@ -1,13 +1,9 @@
 // Straightens thousands of drawn rooms, to hold down two rates that a few examples can't show: how
 // often the walls are left leaning, and how often a photo goes for review. Either one alone is
 // easily met, by reviewing every photo or none. It's a script because those run optimized.
-import ../src/report
 import ../src/rooms { Kind }
+import ./tally { Limits }
 
-// Walls lean if a plumb edge at the picture's side ends up this many degrees off.
-const visible_lean = 2.0
-
-// The seeds are fixed, so the counts repeat exactly. The limits are just above today's counts.
 // A bare attic or mansard has too few verticals, and a stairwell is shot too steeply, so any number
 // of those may go for review.
 table limits(kind: Kind) -> Limits {
@@ -30,28 +26,7 @@ table limits(kind: Kind) -> Limits {
   :furnished      => Limits { rooms: 1000, leaning: 0, reviewed: 275 }
 }
 
-data Limits { rooms: Int, leaning: Int, reviewed: Int }
-
-fn is_within_limits(kind: Kind) -> Bool {
-  most = limits(kind)
-  var leaning_seeds = List<Int>(), reviewed = 0
-  for seed in 0..most.rooms {
-    room = rooms.draw(kind, seed)
-    answer = report.estimate(room.photo)
-    if answer.verdict.value is :review(_) {
-      reviewed += 1
-    } else if room.camera.worst_lean(answer.transform.to_corrected) >= visible_lean {
-      leaning_seeds.push(seed)
-    }
-  }
-
-  Console.print(
-    "{kind.name}: of {most.rooms}, {reviewed} go for review (at most {most.reviewed}), "
-      + "and {leaning_seeds.size} lean (at most {most.leaning}), such as {leaning_seeds.first_items(8)}"
-  )
-  leaning_seeds.size <= most.leaning and reviewed <= most.reviewed
-}
-
 fn main() -> u8 {
-  if Kind.all.count(kind => not is_within_limits(kind)) == 0 { 0 } else { 1 }
+  results = Kind.all.map(kind => tally.is_within_limits(kind, limits(kind), room => room.photo))
+  if results.has(false) { 1 } else { 0 }
 }
