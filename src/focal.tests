@@ -1,9 +1,9 @@
-import ./scene { Camera, Scene, climbing, plumb }
+import ./scene { Camera, Scene, climbing, least_px, plumb }
 import ./vanishing
 
 fn lens_of(scene: Scene, focal_px: F64? = none) -> (Lens, Source) {
   photo = Photo { ..scene.photo(), focal_px }
-  lens_for(photo, vanishing.find(photo, 100.0).map(each => each.point))
+  lens_for(photo, vanishing.find(photo, least_px).map(each => each.point))
 }
 
 test "a focal length that's given is used, whatever the room suggests" {

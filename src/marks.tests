@@ -1,7 +1,7 @@
 import vectors { vec2 }
 import ./photo { Frame, Segment }
 import ./rooms { Kind }
-import ./scene { Camera, Scene, plumb }
+import ./scene { Camera, Scene, least_px, plumb }
 
 // Every segment is marked. The diagonal is 200, so the least length is 4.
 fn doubt_about(ends: [[Int; 4]]) -> Doubt? {
@@ -48,7 +48,7 @@ test "marks may lean by exactly 35 degrees, and no more" {
   (degrees, too_far) = each((35.0, false), (-35.0, false), (35.001, true), (-35.001, true))
   camera = each(Camera { tilt: degrees }, Camera { roll: degrees })
   photo = all_marked(Scene(camera, each(1..=5), noise_px: 0.0).edges(plumb, 8).photo())
-  point = vertical_point(photo, 100.0) else panic("it has marks")
+  point = vertical_point(photo, least_px) else panic("it has marks")
   expect lean_too_far(point, Lens { focal: 0.8 }) == too_far
 }
 

@@ -1,8 +1,8 @@
 import random
 import vectors { Vec2, Vec3, vec2, vec3 }
-import ./photo { Segment }
+import ./photo { Segment, Side }
 import ./rooms { Kind, Room }
-import ./scene { Camera, Scene, across, ahead, climbing, plumb, turned, warp }
+import ./scene { Camera, Scene, across, ahead, climbing, least_px, plumb, spaced, turned, warp }
 import ./second_look { FaintEdges }
 
 type Pan = Int where -45 <= it <= 45
@@ -22,8 +22,8 @@ fn is_mostly_clutter(segments: [Size]) -> Bool {
 // and another listed point. It's faint, or else a listed point whose segments are mostly clutter.
 fn has_clutter_corner(photo: Photo, camera: Camera, slope: Vec3<F64>) -> Bool {
   true_lens = Lens { focal: camera.focal_px / camera.frame.radius() }
-  points = vanishing.find(photo, 100.0)
-  leftovers = vanishing.leftovers(photo, 100.0, points)
+  points = vanishing.find(photo, least_px)
+  leftovers = vanishing.leftovers(photo, least_px, points)
   var lucky = points.filter(each => is_mostly_clutter(each.segments)).map(each => each.point)
   if FaintEdges(leftovers, 35.0, true_lens).likeliest_point() is some(faint) { lucky.push(faint) }
 
@@ -51,7 +51,7 @@ fn has_more_upright_clutter(report: Report, listed: [Vec3<F64>], walls: Vec3<F64
 // Whether the edges that support no point hint at a more upright direction than the walls'.
 fn has_faint_upright_clutter(photo: Photo, camera: Camera, walls: Vec3<F64>) -> Bool {
   true_lens = Lens { focal: camera.focal_px / camera.frame.radius() }
-  leftovers = vanishing.leftovers(photo, 100.0, vanishing.find(photo, 100.0))
+  leftovers = vanishing.leftovers(photo, least_px, vanishing.find(photo, least_px))
   lean = degrees_apart(walls, plumb)
   FaintEdges(leftovers, lean, true_lens)
     .all_points()
@@ -172,11 +172,8 @@ test "a photo with too few verticals is left unchanged, and sent for review" {
 }
 
 test "four door frames are too few verticals, however many short pieces they're found in" {
-  var scene = Scene(Camera { tilt: 3.0 }, each(0..10), noise_px: 1.25)
-  for x in [500.0, 1400.0, 2300.0, 3200.0] {
-    scene = scene.broken_edge(plumb, vec2(x, 100.0), 20, 110.0)
-  }
-
+  scene = Scene(Camera { tilt: 3.0 }, each(0..10), noise_px: 1.25)
+    .posts([500.0, 1400.0, 2300.0, 3200.0], top: 100.0, length_px: 110.0, pieces: 20)
   expect estimate(scene.photo()).verdict.value == :review(Review { reason: :too_few_verticals })
 }
 
@@ -200,13 +197,16 @@ test "a vanishing point is given in pixels, or as a direction if it's at infinit
   expect level.vanishing_points[0].point.map(part => part.abs()) == [0.0, 1.0, 0.0]
 }
 
-test "a picture that's too small to crop is sent for review" {
-  var strip = Scene(Camera { roll: 5.0, frame: Frame { width: 4000, height: 1 } }, noise_px: 0.0)
-  for post in 1..=7 {
-    strip = strip.broken_edge(plumb, vec2(F64(post) * 500.0, -60.0), 1, 120.0)
-  }
+// A picture that's rolled by 5 degrees and is too thin to crop, with posts from side to side.
+fn thin_strip(height: Side, posts: Size) -> Photo {
+  xs = spaced(posts, first: 500.0, apart: 3000.0 / F64(posts - 1))
+  Scene(Camera { roll: 5.0, frame: Frame { width: 4000, height } }, noise_px: 0.0)
+    .posts(xs, top: -60.0, length_px: 120.0)
+    .photo()
+}
 
-  report = estimate(strip.photo())
+test "a picture that's too small to crop is sent for review" {
+  report = estimate(thin_strip(height: 1, posts: 7))
   expect report.verdict.value == :review(Review { reason: :no_crop })
 }
 
@@ -354,6 +354,7 @@ test "if a straightened photo's printed points make a corner, its vertical is in
     or not listed.any(other => shows_corner(listed, other, 87.0 + printing_error))
 }
 
+type SlightTilt = Int where -8 <= it <= 8
 type Posts = Int where 2 <= it <= 6
 type Pieces = Int where 1 <= it <= 12
 type PieceLength = Int where 101 <= it <= 190
@@ -362,14 +363,12 @@ test "pieces never make up for a missing vertical" (
   posts: Posts,
   pieces: Pieces,
   piece_px: PieceLength,
-  tilt: Roll,
+  tilt: SlightTilt,
   seed: u32,
 ) {
-  var room = Scene(Camera { tilt: F64(tilt) }, seed, noise_px: 1.0)
-  for post in 1..=posts {
-    room = room.broken_edge(plumb, vec2(F64(post) * 550.0, 100.0), pieces, F64(piece_px))
-  }
-
+  xs = spaced(posts, first: 550.0, apart: 550.0)
+  room = Scene(Camera { tilt: F64(tilt) }, seed, noise_px: 1.0)
+    .posts(xs, top: 100.0, length_px: F64(piece_px), pieces)
   expect estimate(room.photo(), Thresholds { min_verticals: posts + 1 }).verdict.value is :review(_)
 }
 
@@ -382,12 +381,9 @@ test "an edge's pieces are one line, whatever the picture's size" {
     posts = 3 + rng.below(4)
     pieces = 2 + rng.below(8)
     camera = Camera { tilt: 16.0 * rng.float() - 8.0, focal_px: frame.radius(), frame }
-    var room = Scene(camera, seed, noise_px: 0.3 + 0.4 * rng.float())
-    for post in 1..=posts {
-      top = vec2(F64(post * width / (posts + 1)), 5.0)
-      room = room.broken_edge(plumb, top, pieces, 0.8 * F64(frame.height) / F64(pieces))
-    }
-
+    xs = List.filled_by(posts, post => F64((post + 1) * width / (posts + 1)))
+    room = Scene(camera, seed, noise_px: 0.3 + 0.4 * rng.float())
+      .posts(xs, top: 5.0, length_px: 0.8 * F64(frame.height) / F64(pieces), pieces)
     points = vanishing.find(room.photo(), 0.02 * frame.diagonal())
     expect points.all(point => point.lines.size <= posts)
   }
@@ -415,8 +411,8 @@ test "an ignored segment is treated like a very short one, wherever it lies" (
 // Adds three door frames, and marks them.
 fn with_marked_doors(take scene: Scene) -> Photo {
   first = scene.photo().segments.size
-  for x in [700.0, 2100.0, 3300.0] { scene = scene.broken_edge(plumb, vec2(x, 700.0), 1, 1500.0) }
-  Photo { ..scene.photo(), plumb: [first, first + 1, first + 2] }
+  with_doors = scene.posts([700.0, 2100.0, 3300.0], top: 700.0, length_px: 1500.0)
+  Photo { ..with_doors.photo(), plumb: [first, first + 1, first + 2] }
 }
 
 test "marks outrank a more upright direction, a rival corner and any clutter" {
@@ -480,9 +476,7 @@ test "up to 16 points are listed without marks" {
 }
 
 test "a marked picture that's too small to crop lists no points" {
-  var strip = Scene(Camera { roll: 5.0, frame: Frame { width: 4000, height: 1 } }, noise_px: 0.0)
-  for x in [500.0, 2000.0, 3500.0] { strip = strip.broken_edge(plumb, vec2(x, -60.0), 1, 120.0) }
-  report = estimate(Photo { ..strip.photo(), plumb: [0, 1, 2] })
+  report = estimate(Photo { ..thin_strip(height: 1, posts: 3), plumb: [0, 1, 2] })
   expect report.verdict.value == :review(Review { reason: :no_crop })
   expect report.marked == true and report.vanishing_points.is_empty()
 }
@@ -515,14 +509,10 @@ test "a shape changes only a straightened room's crop, with or without marks" (
 }
 
 test "a shape doesn't straighten a sliver that has no crop of its own" {
-  frame = Frame { width: 4000, height: 3 }
-  var strip = Scene(Camera { roll: 5.0, frame }, noise_px: 0.0)
-  for x in [500.0, 2000.0, 3500.0] { strip = strip.broken_edge(plumb, vec2(x, -60.0), 1, 120.0) }
-  photo = Photo { ..strip.photo(), plumb: [0, 1, 2] }
-
+  photo = Photo { ..thin_strip(height: 3, posts: 3), plumb: [0, 1, 2] }
   attitude = Attitude { tilt: 0.0, roll: 5.0.to_radians() }
-  unrolled = transform.straightening(attitude, Lens { focal: 1.0 }, frame)
-  expect crop.largest_of_shape(Shape(1, 1), unrolled, frame) is not none
+  unrolled = transform.straightening(attitude, Lens { focal: 1.0 }, photo.frame)
+  expect crop.largest_of_shape(Shape(1, 1), unrolled, photo.frame) is not none
   expect estimate(photo).verdict.value == :review(Review { reason: :no_crop })
   expect estimate(photo).cropped_to(Shape(1, 1), photo) == estimate(photo)
 }

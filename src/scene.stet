@@ -30,6 +30,9 @@ pub data Camera {
   frame: Frame = Frame { width: 4000, height: 3000 },
 }
 
+// The least length of a segment in that usual frame, by default. It's 2% of the diagonal.
+pub const least_px = 100.0
+
 fn turn(a: F64, b: F64, degrees: F64) -> (F64, F64) {
   angle = degrees.to_radians()
   (a * angle.cos() + b * angle.sin(), b * angle.cos() - a * angle.sin())
@@ -109,6 +112,38 @@ pub fn Scene.broken_edge(
   }
 
   self
+}
+
+// One whole edge from the pixel.
+pub fn Scene.edge(
+  take self,
+  direction: Vec3<F64>,
+  start: Vec2<F64>,
+  length_px: F64 = 200.0,
+) -> Scene {
+  @broken_edge(direction, start, 1, length_px)
+}
+
+// A row of edges, with a top at each of the `xs`. Each is in `pieces` that are `length_px` long.
+pub fn Scene.posts(
+  take self,
+  xs: [F64],
+  top: F64,
+  length_px: F64 = 200.0,
+  pieces: Int = 1,
+  direction: Vec3<F64> = plumb,
+) -> Scene {
+  var scene = self
+  for x in xs {
+    scene = scene.broken_edge(direction, vec2(x, top), pieces, length_px)
+  }
+
+  scene
+}
+
+// Evenly spaced places for posts.
+pub fn spaced(count: Size, first: F64, apart: F64) -> List<F64> {
+  List.filled_by(count, index => first + F64(index) * apart)
 }
 
 // Returns none for a place that's outside the picture or behind the camera.

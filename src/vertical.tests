@@ -1,11 +1,11 @@
 import vectors { vec2, vec3 }
-import ./scene { Camera, Scene, across, ahead, climbing, plumb }
+import ./scene { Camera, Scene, across, ahead, climbing, least_px, plumb, spaced }
 
 const true_lens = Lens { focal: 0.8 }
 
 fn vertical_of(scene: Scene, min_verticals: MinVerticals = 5) -> Direction {
-  points = vanishing.find(scene.photo(), 100.0)
-  leftovers = vanishing.leftovers(scene.photo(), 100.0, points)
+  points = vanishing.find(scene.photo(), least_px)
+  leftovers = vanishing.leftovers(scene.photo(), least_px, points)
   true_lens.direction(
     points[choose(points, leftovers, true_lens, [true_lens], min_verticals)].point
   )
@@ -54,7 +54,7 @@ test "an equal lean isn't less, however it's rounded" {
   // The direction that's square to the ceiling leans just as far as the walls, but the other way.
   camera = Camera { tilt: F64(each(6..=18)) }
   points = [plumb, across, ahead, climbing(2.0 * camera.tilt)].flat_map(direction => {
-    vanishing.find(Scene(camera, noise_px: 0.0).edges(direction, 20).photo(), 100.0)
+    vanishing.find(Scene(camera, noise_px: 0.0).edges(direction, 20).photo(), least_px)
   })
 
   expect choose(points, [], true_lens, [true_lens], 5) == 0
@@ -95,11 +95,7 @@ test "rafters from a side wall aren't taken for a rolled camera's verticals" {
 
 test "exactly the least number of verticals is enough" {
   camera = Camera { tilt: 6.0 }
-  var scene = Scene(camera)
-  for post in 1..=5 {
-    scene = scene.broken_edge(plumb, vec2(F64(post) * 700.0, 200.0), 4)
-  }
-
+  scene = Scene(camera).posts(spaced(5, first: 700.0, apart: 700.0), top: 200.0, pieces: 4)
   expect is_plumb(vertical_of(scene, 5), camera)
   expect vertical_of(scene, 6) fails :too_few_verticals
 }
@@ -122,41 +118,29 @@ test "a slope that looks exactly upright doesn't win over verticals that lean by
 }
 
 test "the bars of one radiator are too close to show the tilt" {
-  var scene = Scene(Camera { tilt: 5.0 })
-  for bar in 0..8 {
-    scene = scene.broken_edge(plumb, vec2(900.0 + F64(bar) * 40.0, 1500.0), 1, 900.0)
-  }
-
+  bars = spaced(8, first: 900.0, apart: 40.0)
+  scene = Scene(Camera { tilt: 5.0 }).posts(bars, top: 1500.0, length_px: 900.0)
   expect vertical_of(scene) fails :verticals_too_close
-  expect vertical_of(scene.broken_edge(plumb, vec2(3500.0, 200.0), 1)) fails :verticals_too_close
+  expect vertical_of(scene.edge(plumb, vec2(3500.0, 200.0))) fails :verticals_too_close
 }
 
 test "a tilt that hangs on one leaning edge isn't believed" {
-  var scene = Scene(Camera {}, noise_px: 0.0)
-  for post in 0..6 {
-    scene = scene.broken_edge(plumb, vec2(300.0 + F64(post) * 150.0, 1400.0), 1)
-  }
+  posts = Scene(Camera {}, noise_px: 0.0).posts(spaced(6, first: 300.0, apart: 150.0), top: 1400.0)
 
   // This broom leans by only 3 degrees, so it joins the posts and suggests a tilt of 2.
-  scene = scene.broken_edge(vec3(0.05, 1.0, 0.0), vec2(3500.0, 300.0), 1, 2400.0)
+  scene = posts.edge(vec3(0.05, 1.0, 0.0), vec2(3500.0, 300.0), 2400.0)
   expect vertical_of(scene) fails :rests_on_one_line
 }
 
 test "two families of edges that are a few degrees apart can't both be plumb" {
   camera = Camera { roll: 3.0 }
-  var posts = Scene(camera, noise_px: 0.0)
-  for post in 1..=6 {
-    posts = posts.broken_edge(plumb, vec2(F64(post) * 550.0, 200.0), 1, 900.0)
-  }
-
+  xs = spaced(6, first: 550.0, apart: 550.0)
+  posts = Scene(camera, noise_px: 0.0).posts(xs, top: 200.0, length_px: 900.0)
   expect is_plumb(vertical_of(posts), camera)
 
   // These lean as the camera does, so they look more upright than the posts.
-  for board in 1..=6 {
-    posts = posts.broken_edge(vec3(-0.05, 1.0, 0.0), vec2(F64(board) * 550.0, 1800.0), 1, 900.0)
-  }
-
-  expect vertical_of(posts) fails :ambiguous_vertical
+  with_boards = posts.posts(xs, top: 1800.0, length_px: 900.0, direction: vec3(-0.05, 1.0, 0.0))
+  expect vertical_of(with_boards) fails :ambiguous_vertical
 }
 
 const nearly_level = Camera { pan: 25.0, tilt: -3.0, roll: 1.0 }
@@ -174,7 +158,7 @@ fn cluttered_roof(seed: Int) -> Scene {
 fn with_faint(take scene: Scene, direction: Direction, length_px: F64 = 500.0) -> Scene {
   for post in 0..5 {
     top = vec2(2000.0 + F64(post) * 400.0, 900.0 + F64(post % 2) * 900.0)
-    scene = scene.broken_edge(direction, top, 1, length_px)
+    scene = scene.edge(direction, top, length_px)
   }
 
   scene
