@@ -59,9 +59,16 @@ pub fn Scene.new(camera: Camera, seed: Int = 1, noise_px: F64 = 0.7) -> Scene {
   Scene { camera, noise_px, rng: random.new(seed), segments: [] }
 }
 
-// A room with 20 plumb edges, which come first, and 25 level edges along each wall.
+pub const room_verticals = 20
+const edges_per_wall = 25
+pub const room_edges = room_verticals + 2 * edges_per_wall
+
+// A room whose plumb edges come first, and then the level edges along each of two walls.
 pub fn Scene.room(camera: Camera, seed: Int = 1) -> Scene {
-  Scene(camera, seed).edges(plumb, 20).edges(across, 25).edges(ahead, 25)
+  Scene(camera, seed)
+    .edges(plumb, room_verticals)
+    .edges(across, edges_per_wall)
+    .edges(ahead, edges_per_wall)
 }
 
 fn Scene.blur(edit self, pixel: Vec2<F64>) -> Vec2<F64> {

@@ -1,5 +1,5 @@
 import vectors { Vec3, vec2, vec3 }
-import ./photo { Segment }
+import ./photo { Frame, Segment }
 import ./scene { Camera, Scene, across, ahead, least_px, plumb, spaced }
 
 const camera = Camera { pan: 35.0, tilt: -8.0, roll: 2.0 }
@@ -63,6 +63,23 @@ test "the pieces of one edge all support its point, and count as one line" {
   expect find(scene.photo(), least_px) is [only]
     and only.segments.size == 24
     and only.lines.size == 4
+}
+
+// A detector is off by a fraction of a pixel at any size, which matters most in a small picture.
+test "an edge's pieces are one line, whatever the picture's size" {
+  width = each(480, 640, 800, 1024, 1920, 4000)
+  frame = Frame { width, height: width * 3 / 4 }
+  for seed in 0..60 {
+    var rng = random.new(seed)
+    posts = 3 + rng.below(4)
+    pieces = 2 + rng.below(8)
+    tilted = Camera { tilt: 16.0 * rng.float() - 8.0, focal_px: frame.radius(), frame }
+    xs = List.filled_by(posts, post => F64((post + 1) * width / (posts + 1)))
+    room = Scene(tilted, seed, noise_px: 0.3 + 0.4 * rng.float())
+      .posts(xs, top: 5.0, length_px: 0.8 * F64(frame.height) / F64(pieces), pieces)
+    points = find(room.photo(), 0.02 * frame.diagonal())
+    expect points.all(point => point.lines.size <= posts)
+  }
 }
 
 fn broken_posts(posts: Int, pieces: Int) -> Scene {
