@@ -11,9 +11,9 @@ pub const plumb = vec3(0.0, 1.0, 0.0)
 pub const across = vec3(1.0, 0.0, 0.0)
 pub const ahead = vec3(0.0, 0.0, 1.0)
 
-// The direction of a stair rail or a rafter that climbs away from the camera.
-pub fn climbing(degrees: F64) -> Vec3<F64> {
-  vec3(0.0, -degrees.to_radians().sin(), degrees.to_radians().cos())
+// The direction of a stair rail or a rafter that climbs at a pitch, toward a level direction.
+pub fn climbing(degrees: F64, toward: Vec3<F64> = ahead) -> Vec3<F64> {
+  toward.scale(degrees.to_radians().cos()) - plumb.scale(degrees.to_radians().sin())
 }
 
 // The level direction that's turned this far from `across`, toward `ahead`.
