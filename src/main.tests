@@ -5,6 +5,7 @@ import ./rooms { Kind }
 
 const examples: Str = embed "../examples/photos.jsonl"
 const attic: Str = embed "../examples/attic.jsonl"
+const readme: Str = embed "../README.md"
 
 const stairs_report = `{"status":"straightened","id":"stairs","transform":{"to_corrected":[`
   + "[1.000000000000,0.100000000000,-30.000000000000],"
@@ -61,6 +62,15 @@ test "each photo gets a report, and one for review isn't a failure" with scenari
     expect stairs == stairs_report
     expect bare_wall.starts_with(`{"status":"review","id":"bare-wall",`)
     expect bare_wall.ends_with(`"vanishing_points":[],"reason":"too_few_verticals"}`)
+  })
+}
+
+test "README.md shows the examples in full, with their real reports" with scenarios {
+  input = each(examples, attic)
+  with_tool(() => {
+    reports = run_command("", input).stdout.lines()
+    expect reports.size == 2
+    for line in input.lines() + reports { expect readme.contains("\n    {line}\n") }
   })
 }
 
