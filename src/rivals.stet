@@ -26,6 +26,10 @@ pub type Choice {
   camera_lens: Lens,
   possible_lenses: [Lens],
 }
+  claim identical(@direction, @camera_lens.direction(@point))
+  claim @directions.size == @listed.size and every i, each in @listed {
+    identical(@directions[i], @camera_lens.direction(each.point))
+  }
 
 pub fn Choice.new(
   index: Size,
@@ -99,6 +103,8 @@ pub fn Choice.is_left_out_of_a_corner(self) -> Bool {
 
 // Even a corner may be a roof's, so nothing is believed over a direction that's more upright.
 pub fn Choice.has_more_upright_direction(self) -> Bool {
+  claim result or vertical.is_most_upright(@point, @listed, @camera_lens)
+
   has_rival(@direction, @directions, @more_upright_lean())
 }
 

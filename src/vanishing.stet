@@ -145,7 +145,8 @@ fn gather(edit pool: List<Size>, photo: Photo, point: Point) -> VanishingPoint {
   proved require is_rising(pool)
 
   claim identical(result.point, point)
-  claim result.is_consistent(photo) and result.is_drawn_from(old pool)
+  claim result.is_consistent(photo)
+  claim result.is_drawn_from(old pool)
   claim is_rising(pool)
   claim every index in pool { (old pool).has(index) and not result.segments.has(index) }
   claim every index in old pool {
@@ -154,6 +155,8 @@ fn gather(edit pool: List<Size>, photo: Photo, point: Point) -> VanishingPoint {
 
   var segments = List<Size>(), others = List<Size>()
   for index in pool {
+    invariant every taken in segments { pool.has(taken) }
+
     if edge_at(photo, index).aims_at(point) { segments.push(index) } else { others.push(index) }
   }
 
