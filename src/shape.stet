@@ -14,7 +14,7 @@ pub fn Shape.new(width: Term, height: Term) -> Shape {
 
   // Any factor that's left would make a greater common divisor.
   spec factor = shape.width.gcd(shape.height)
-  proof both_divide(width, common, factor)
+  proof both_divide(width, common, factor)   // That product divides the width.
   proof both_divide(height, common, factor)  // It has to divide both terms.
 
   shape
