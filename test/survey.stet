@@ -1,6 +1,7 @@
 // Straightens thousands of drawn rooms, to hold down two rates that a few examples can't show: how
 // often the walls are left leaning, and how often a photo goes for review. Either one alone is
 // easily met, by reviewing every photo or none. It's a script because those run optimized.
+import cores
 import ../src/rooms { Kind }
 import ./tally { Limits }
 
@@ -27,6 +28,8 @@ table limits(kind: Kind) -> Limits {
 }
 
 fn main() -> u8 {
-  results = Kind.all.map(kind => tally.is_within_limits(kind, limits(kind), room => room.photo))
+  // On one core, this can take over a minute.
+  results =
+    cores.map(Kind.all, kind => tally.is_within_limits(kind, limits(kind), room => room.photo))
   if results.has(false) { 1 } else { 0 }
 }
